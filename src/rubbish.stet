@@ -1,0 +1,91 @@
+// What rubbish is made of, and what crushing does to it.
+
+pub table Material | title: Str  | symbol: Str {
+  steel            | "Steel"     | "■"
+  glass            | "Glass"     | "◆"
+  paper            | "Paper"     | "▼"
+  plastic          | "Plastic"   | "●"
+  aluminium        | "Aluminium" | "▲"
+  muck             | "Muck"      | "*"
+}
+
+pub type Grams = Int where 1 <= it <= 1_000_000
+pub type Centimetres = Int where 1 <= it <= 1000
+
+pub data Part { name: Text, material: Material, grams: Grams, length: Centimetres }
+pub type Parts = List<Part> where 1 <= it.size <= 8
+
+pub type Form = whole | squashed | shard
+
+// One thing on the belt. If it has several parts, they're joined and travel together.
+pub data Piece { name: Text, parts: Parts, form: Form = :whole }
+
+pub const shard_length = 2
+const shard_count = 3
+
+pub fn Piece.single(part: Part, form: Form = :whole) -> Piece {
+  Piece { name: part.name, parts: [part], form }
+}
+
+pub fn Piece.grams(self) -> Int { @parts.sum(part => part.grams) }
+
+pub fn Piece.grams_of(self, material: Material) -> Int {
+  @parts.sum(part => part.grams_of(material))
+}
+
+fn Part.grams_of(self, material: Material) -> Int {
+  if @material == material { @grams } else { 0 }
+}
+
+// A joined piece is as long as its longest part.
+pub fn Piece.length(self) -> Int {
+  claim @parts.all(part => part.length <= result) and @parts.any(part => part.length == result)
+
+  var longest = @parts[0].length
+  for part in @parts { longest = max(longest, part.length) }
+  longest
+}
+
+pub fn Piece.is_joined(self) -> Bool { @parts.size > 1 }
+
+// Frees the parts. Glass breaks into shards, and anything else is squashed to half its length.
+pub fn Piece.crushed(self) -> List<Piece> {
+  claim result.sum(fragment => fragment.grams()) == @grams()
+  claim every material: Material {
+    result.sum(fragment => fragment.grams_of(material)) == @grams_of(material)
+  }
+
+  claim result.all(fragment => not fragment.is_joined())
+
+  var fragments = List<Piece>()
+  for at, part in @parts {
+    invariant fragments.sum(fragment => fragment.grams()) == @parts[..at].sum(done => done.grams)
+    invariant every material: Material {
+      fragments.sum(fragment => fragment.grams_of(material))
+        == @parts[..at].sum(done => done.grams_of(material))
+    }
+
+    fragments.append(part.crushed())
+  }
+
+  fragments
+}
+
+fn Part.crushed(self) -> List<Piece> {
+  claim result.sum(fragment => fragment.grams()) == @grams
+  claim every material: Material {
+    result.sum(fragment => fragment.grams_of(material)) == @grams_of(material)
+  }
+
+  if @material != :glass {
+    return [Piece.single(Part { ..self, length: @length.ceil_div(2) }, :squashed)]
+  }
+
+  length = min(@length, shard_length)
+  if @grams < shard_count { return [Piece.single(Part { ..self, length }, :shard)] }
+
+  // The last shard takes the grams that don't divide evenly.
+  share = @grams / shard_count
+  shard = Piece.single(Part { ..self, length, grams: share }, :shard)
+  [shard, shard, Piece.single(Part { ..self, length, grams: @grams - 2 * share }, :shard)]
+}
