@@ -1,0 +1,94 @@
+// The machines. Each is no more than a test with one setting, so it has nothing to remember.
+import ./rubbish { Centimetres, Grams, Material, Piece }
+
+pub type Percent = Int where 1 <= it <= 100
+
+pub type Machine =
+  | magnet(min_steel: Percent)
+  | sieve(hole: Centimetres)
+  | blower(lift: Grams)
+  | picker(Material)
+  | crusher(gap: Centimetres)
+
+// Anything shorter slips through a picker's gloves.
+const picker_reach = 8
+
+// The notches on each machine's dial.
+const magnet_dial = [5, 25, 50]
+const sieve_dial = [3, 5, 10, 15, 25]
+const blower_dial = [10, 20, 50, 100, 200]
+const crusher_dial = [5, 15, 25]
+
+pub table Turn | notches: Int {
+  up           | 1
+  down         | -1
+}
+
+// Whether the piece meets the machine's test. A crusher crushes such a piece, and the others drop
+// it.
+pub fn Machine.takes(self, piece: Piece) -> Bool {
+  match self {
+    :magnet(min_steel) => piece.grams_of(:steel) * 100 >= piece.grams() * min_steel
+    :sieve(hole) => piece.length() < hole
+    :blower(lift) => piece.grams() < lift
+    :picker(material) => {
+      piece.grams_of(material) * 2 > piece.grams() and piece.length() >= picker_reach
+    }
+    :crusher(gap) => piece.length() >= gap
+  }
+}
+
+// A machine can't tell two pieces apart if they have the same length, weight and materials.
+pub proof fn decides_by_condition(machine: Machine, one: Piece, other: Piece) {
+  require one.length() == other.length(), one.grams() == other.grams()
+  require every material: Material { one.grams_of(material) == other.grams_of(material) }
+  claim machine.takes(one) == machine.takes(other)
+}
+
+pub fn Machine.title(self) -> Str {
+  match self {
+    :magnet(_) => "Magnet"
+    :sieve(_) => "Sieve"
+    :blower(_) => "Blower"
+    :picker(_) => "Picker"
+    :crusher(_) => "Crusher"
+  }
+}
+
+// The test, short enough to be painted on the machine.
+pub fn Machine.label(self) -> Text {
+  match self {
+    :magnet(min_steel) => "{Material.steel.symbol} ≥ {min_steel}%"
+    :sieve(hole) => "< {hole} cm"
+    :blower(lift) => "< {lift} g"
+    :picker(material) => "{material.symbol} ≥ {picker_reach} cm"
+    :crusher(gap) => "≥ {gap} cm"
+  }
+}
+
+// The test in full.
+pub fn Machine.rule(self) -> Text {
+  match self {
+    :magnet(min_steel) => "drops what is at least {min_steel}% steel by weight"
+    :sieve(hole) => "drops what is under {hole} cm"
+    :blower(lift) => "drops what is under {lift} g"
+    :picker(material) => "drops what is over half {material.name} and at least {picker_reach} cm"
+    :crusher(gap) => "crushes what is at least {gap} cm"
+  }
+}
+
+// Returns the machine with its dial moved one notch. The dial goes all the way round.
+pub fn Machine.turned(self, turn: Turn) -> Machine {
+  match self {
+    :magnet(min_steel) => :magnet(next_notch(magnet_dial, min_steel, turn))
+    :sieve(hole) => :sieve(next_notch(sieve_dial, hole, turn))
+    :blower(lift) => :blower(next_notch(blower_dial, lift, turn))
+    :picker(material) => :picker(next_notch(Material.all, material, turn))
+    :crusher(gap) => :crusher(next_notch(crusher_dial, gap, turn))
+  }
+}
+
+fn next_notch<T: Equal + Copy>(dial: [T], setting: T, turn: Turn) -> T {
+  at = dial.find(setting) else panic("a machine's setting is always a notch on its dial")
+  dial[(at + turn.notches).floor_mod(dial.size)]
+}
