@@ -1,0 +1,65 @@
+// The player's arrangement: which machine stands on each pad, and whose bin is below each chute.
+import ./belt { Belt, Place }
+import ./buyer { Buyer }
+import ./machine { Machine, Turn }
+import ./slots { Slots }
+
+pub type Line {
+  pub readonly belt: Belt,
+  pub readonly machines: List<Machine>,
+  pub readonly buyers: List<Buyer>,
+
+  // Positions in `machines` and in `buyers`. A bin that has no buyer goes to the tip.
+  pub readonly pads: Slots,
+  pub readonly bins: Slots,
+}
+
+// The machines fill the pads in order, and any that are left over wait in the shed.
+pub fn Line.new(take belt: Belt, take machines: List<Machine>, bins: [Buyer?]) -> Line {
+  require bins.size == belt.bin_count()
+
+  pads = Slots.empty(belt.pads.size)
+  var line = Line { belt, machines, buyers: [], pads, bins: Slots.empty(bins.size) }
+  for pad in 0..min(line.belt.pads.size, line.machines.size) { line.pads.put(pad, pad) }
+  for bin, buyer in bins {
+    if buyer is some(present) {
+      line.bins.put(bin, line.buyers.size)
+      line.buyers.push(present)
+    }
+  }
+
+  line
+}
+
+pub fn Line.machine_at(self, pad: Size) -> Machine? { @machines.get(try try @pads.held.get(pad)) }
+
+pub fn Line.buyer_at(self, bin: Size) -> Buyer? { @buyers.get(try try @bins.held.get(bin)) }
+
+// How many machines there are to choose from for a pad, or how many buyers for a bin.
+pub fn Line.choice_count(self, place: Place) -> Size {
+  match place {
+    :pad(_) => @machines.size
+    :bin(_) => @buyers.size
+  }
+}
+
+pub fn Line.put(edit self, place: Place, choice: Size) {
+  require choice < @choice_count(place)
+
+  match place {
+    :pad(pad) => @pads.put(pad, choice)
+    :bin(bin) => @bins.put(bin, choice)
+  }
+}
+
+pub fn Line.clear(edit self, place: Place) {
+  match place {
+    :pad(pad) => @pads.clear(pad)
+    :bin(bin) => @bins.clear(bin)
+  }
+}
+
+// An empty pad has no dial to turn.
+pub fn Line.turn_dial(edit self, pad: Size, turn: Turn) {
+  if @pads.held[pad] is some(index) { @machines[index] = @machines[index].turned(turn) }
+}

@@ -1,0 +1,41 @@
+// A row of places that each hold one numbered thing or nothing, such as the pads and their
+// machines.
+
+pub type Slots { pub readonly held: List<Size?> }
+  // Nothing is in two places at once.
+  claim every a in 0..@held.size {
+    every b in 0..@held.size {
+      if a != b and @held[a] is not none { @held[a] != @held[b] }
+    }
+  }
+
+pub fn Slots.empty(count: Size) -> Slots { Slots { held: List.filled(count, none) } }
+
+pub fn Slots.find(self, thing: Size) -> Size? { @held.find(thing) }
+
+// If the thing was in another slot, it trades places with whatever is in this one.
+pub fn Slots.put(edit self, slot: Size, thing: Size) {
+  require slot < @held.size
+  claim @held.size == old @held.size and @held[slot] == thing
+
+  if @find(thing) is some(other) { @held.swap(slot, other) } else { @held[slot] = thing }
+}
+
+pub fn Slots.clear(edit self, slot: Size) {
+  require slot < @held.size
+
+  @held[slot] = none
+}
+
+test "a thing that's moved trades places, and a new one takes the slot" {
+  var slots = Slots.empty(3)
+  slots.put(0, 7)
+  slots.put(1, 8)
+  slots.put(0, 8)
+  expect slots.held == [8, 7, none]
+  slots.put(2, 8)
+  expect slots.held == [none, 7, 8]
+  slots.put(1, 9)
+  slots.clear(2)
+  expect slots.held == [none, 9, none] and slots.find(7) is none
+}
