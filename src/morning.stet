@@ -1,0 +1,151 @@
+// Runs a morning's rubbish down a line, a step at a time, and keeps each piece's trail.
+import ./belt { Place }
+import ./line { Line }
+import ./rubbish { Material, Piece }
+
+// Where a piece was at one step, and in what condition. `fragment` tells apart the pieces that have
+// just come out of a crusher together.
+pub data Stop { place: Place, piece: Piece, fragment: Size = 0 }
+
+// A piece that has left the cart. It's all or part of `delivery[item]`.
+pub data Load { item: Size, past: List<Stop>, now: Stop }
+
+pub type Morning {
+  pub readonly line: Line,
+  pub readonly delivery: List<Piece>,
+  pub readonly delivered: Size = 0,  // how many items have left the cart
+  pub readonly steps: Size = 0,
+  pub readonly loads: List<Load> = [],
+}
+  claim @delivered <= @delivery.size
+
+  // What's on the belts and in the bins weighs what was delivered, and so does each material.
+  claim total_grams(@loads) == @delivery[..@delivered].sum(item => item.grams())
+  claim every material: Material {
+    material_grams(@loads, material) == @delivery[..@delivered].sum(item => item.grams_of(material))
+  }
+
+  // Every piece came from the cart, and got where it is by the machines' tests alone.
+  claim every load in @loads { has_true_trail(@line, @delivery, load) }
+
+spec fn total_grams(loads: [Load]) -> Int { loads.sum(load => load.now.piece.grams()) }
+
+spec fn material_grams(loads: [Load], material: Material) -> Int {
+  loads.sum(load => load.now.piece.grams_of(material))
+}
+
+spec fn has_true_trail(line: Line, delivery: [Piece], load: Load) -> Bool {
+  load.item < delivery.size
+    and stop_at(load, 0).place == :pad(0)
+    and stop_at(load, 0).piece == delivery[load.item]
+    and every at in 0..load.past.size { leads_to(line, load.past[at], stop_at(load, at + 1)) }
+}
+
+spec fn stop_at(load: Load, at: Int) -> Stop {
+  if 0 <= at < load.past.size { load.past[at] } else { load.now }
+}
+
+spec fn leads_to(line: Line, from: Stop, to: Stop) -> Bool {
+  :pad(index) = from.place else return false
+  pad = line.belt.pads.get(index) else return false
+  match line.machine_at(index) {
+    some(:crusher(gap)) if from.piece.length() >= gap => {
+      to.place == pad.onward and from.piece.crushed().get(to.fragment) == to.piece
+    }
+    some(machine) if machine.takes(from.piece) => to.place == pad.chute and to.piece == from.piece
+    else => to.place == pad.onward and to.piece == from.piece
+  }
+}
+
+pub fn Morning.new(take line: Line, take delivery: List<Piece>) -> Morning {
+  Morning { line, delivery }
+}
+
+pub fn Morning.is_over(self) -> Bool {
+  @delivered == @delivery.size and @loads.all(load => load.now.place is :bin(_))
+}
+
+// Every piece on a pad goes through it, and then the cart tips its next item onto the first pad.
+pub fn Morning.step(edit self) {
+  if @is_over() { return }
+
+  var moved = List<Load>()
+  for at, load in @loads {
+    invariant total_grams(moved) == total_grams(@loads[..at])
+    invariant every material: Material {
+      material_grams(moved, material) == material_grams(@loads[..at], material)
+    }
+
+    invariant every next in moved { has_true_trail(@line, @delivery, next) }
+
+    moved.append(load.advanced(@line))
+  }
+
+  if @delivered < @delivery.size {
+    now = Stop { place: :pad(0), piece: @delivery[@delivered] }
+    moved.push(Load { item: @delivered, past: [], now })
+    @delivered += 1
+  }
+
+  @loads = moved
+  @steps += 1
+}
+
+pub fn Morning.finish(edit self) {
+  while not @is_over() { @step() }
+}
+
+// Nothing is random, so the way back to an earlier step is to run the morning again.
+pub fn Morning.at_step(self, steps: Size) -> Morning {
+  var again = Morning.new(@line, @delivery)
+  for _ in 0..steps { again.step() }
+  again
+}
+
+pub fn Morning.pieces_at(self, place: Place) -> List<Piece> {
+  @loads.filter(load => load.now.place == place).map(load => load.now.piece)
+}
+
+pub fn Morning.earnings(self) -> Int {
+  var coins = 0
+  for bin in 0..@line.belt.bin_count() {
+    if @line.buyer_at(bin) is some(buyer) { coins += buyer.payment(@pieces_at(:bin(bin))) }
+  }
+
+  coins
+}
+
+// Returns what the load has become one step later.
+fn Load.advanced(self, line: Line) -> List<Load> {
+  claim total_grams(result) == @now.piece.grams()
+  claim every material: Material {
+    material_grams(result, material) == @now.piece.grams_of(material)
+  }
+
+  claim every next in result {
+    next == self
+      or (next.item == @item and next.past == @past + [@now] and leads_to(line, @now, next.now))
+  }
+
+  :pad(index) = @now.place else return [self]
+  past = @past + [@now]
+  next_stops(line, index, @now.piece).map(now => Load { item: @item, past, now })
+}
+
+// This isn't given the load, so a machine can't go by a piece's past.
+fn next_stops(line: Line, index: Size, piece: Piece) -> List<Stop> {
+  claim result.sum(stop => stop.piece.grams()) == piece.grams()
+  claim every material: Material {
+    result.sum(stop => stop.piece.grams_of(material)) == piece.grams_of(material)
+  }
+
+  pad = line.belt.pads[index]
+  machine = line.machine_at(index) else return [Stop { place: pad.onward, piece }]
+  if not machine.takes(piece) { return [Stop { place: pad.onward, piece }] }
+  if machine is not :crusher(_) { return [Stop { place: pad.chute, piece }] }
+
+  fragments = piece.crushed()
+  List.filled_by(fragments.size, fragment => {
+    Stop { place: pad.onward, piece: fragments[fragment], fragment }
+  })
+}
