@@ -3,7 +3,7 @@
 pub table Material | title: Str  | symbol: Str {
   steel            | "Steel"     | "■"
   glass            | "Glass"     | "◆"
-  paper            | "Paper"     | "▼"
+  paper            | "Paper"     | "≡"
   plastic          | "Plastic"   | "●"
   aluminium        | "Aluminium" | "▲"
   muck             | "Muck"      | "*"

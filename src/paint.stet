@@ -1,0 +1,49 @@
+// The styles and the small drawing jobs that every part of the screen shares.
+import extra/tui { Color, Frame, Run, Style }
+import ./rubbish { Material, Piece }
+
+pub const page_width = 80
+pub const page_height = 24
+
+pub const plain = Style {}
+pub const faint = Style { dim: true }
+pub const strong = Style { bold: true }
+pub const good = Style { color: :green, bold: true }
+pub const bad = Style { color: :red, bold: true }
+pub const chosen = Style { color: :yellow, bold: true }
+
+table material_color(material: Material) -> Color {
+  :steel     => :numbered(75)
+  :glass     => :numbered(42)
+  :paper     => :numbered(180)
+  :plastic   => :numbered(205)
+  :aluminium => :numbered(44)
+  :muck      => :numbered(130)
+}
+
+pub fn material_style(material: Material) -> Style { Style { color: material_color(material) } }
+
+pub fn run(text: Str, style: Style = plain) -> Run { Run { text, style } }
+
+pub fn symbol(material: Material) -> Run { run(material.symbol, material_style(material)) }
+
+// A symbol for each part, as in ◆+■ for a glass jar with a steel cap.
+pub fn symbols(piece: Piece) -> List<Run> {
+  piece.parts.flat_map(part => [run("+"), symbol(part.material)]).split_off(1)
+}
+
+// The one symbol that stands for a piece in a heap. It's underlined if something is joined to it.
+pub fn heap_symbol(piece: Piece) -> Run {
+  material = piece.parts[0].material
+  run(material.symbol, Style { ..material_style(material), underline: piece.is_joined() })
+}
+
+pub fn grams(weight: Int) -> Text { "{weight.with_commas()} g" }
+
+pub fn centred(edit frame: Frame, middle: Int, row: Int, runs: [Run]) {
+  frame.put_row(middle - tui.row_width(runs) / 2, row, runs)
+}
+
+pub fn right_aligned(edit frame: Frame, end: Int, row: Int, runs: [Run]) {
+  frame.put_row(end - tui.row_width(runs), row, runs)
+}
