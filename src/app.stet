@@ -1,9 +1,14 @@
 // The state of the game, and what the player can do to it. This knows nothing about the screen.
+import ./belt { Place }
+import ./cursor { Direction }
 import ./days { Day, week }
+import ./line { Line }
+import ./machine { Turn }
 import ./morning { Morning }
 
 pub type App {
   pub readonly day: Size = 0,
+  pub readonly cursor: Place = :pad(0),
   pub readonly is_running: Bool = false,
 
   // Both have an entry for each day. `best` only counts mornings that ran to their end.
@@ -25,6 +30,7 @@ pub fn App.morning(self) -> read Morning { @mornings[@day] }
 // The week goes round, and each day stays as it was left.
 pub fn App.change_day(edit self, offset: Int) {
   @day = (@day + offset).floor_mod(week.size)
+  @cursor = :pad(0)
   @is_running = false
 }
 
@@ -59,4 +65,34 @@ pub fn App.rewind_to(edit self, steps: Size) {
 pub fn App.run_or_pause(edit self) {
   if @morning().is_over() { @rewind_to(0) }
   @is_running = not @is_running
+}
+
+pub fn App.move_cursor(edit self, direction: Direction) {
+  @cursor = cursor.moved(@morning().line.belt, @cursor, direction)
+}
+
+// Puts a machine on the cursor's pad, or gives its bin to a buyer.
+pub fn App.put(edit self, choice: Size) {
+  var line = @morning().line
+  if choice < line.choice_count(@cursor) { line.put(@cursor, choice) }
+  @rebuild(line)
+}
+
+pub fn App.clear(edit self) {
+  var line = @morning().line
+  line.clear(@cursor)
+  @rebuild(line)
+}
+
+pub fn App.turn_dial(edit self, turn: Turn) {
+  var line = @morning().line
+  if @cursor is :pad(pad) { line.turn_dial(pad, turn) }
+  @rebuild(line)
+}
+
+// A whole morning goes down one line, so a change puts the rubbish back in the cart.
+fn App.rebuild(edit self, take line: Line) {
+  if line == @morning().line { return }
+  @is_running = false
+  @mornings[@day] = Morning.new(line, @today().delivery)
 }

@@ -2,7 +2,7 @@
 import extra/tui { Frame, Run, Style }
 import ./belt { Belt, Place }
 import ./morning { Load, Morning }
-import ./paint { bad, faint, good, page_width, plain, run, strong }
+import ./paint { bad, chosen, faint, good, page_width, plain, run, strong }
 
 const cart_row = 1
 const main_belt_row = 3
@@ -10,11 +10,16 @@ const side_belt_row = 7
 const floor_row = 13
 const column_width = 13
 
-pub fn draw(edit frame: Frame, morning: Morning) {
+pub fn draw(edit frame: Frame, morning: Morning, cursor: Place) {
   draw_cart(edit frame, morning)
   draw_belts(edit frame, morning.line.belt)
-  for pad in 0..morning.line.belt.pads.size { draw_pad(edit frame, morning, pad) }
-  for bin in 0..morning.line.belt.bin_count() { draw_bin(edit frame, morning, bin) }
+  for pad in 0..morning.line.belt.pads.size {
+    draw_pad(edit frame, morning, pad, cursor == :pad(pad))
+  }
+
+  for bin in 0..morning.line.belt.bin_count() {
+    draw_bin(edit frame, morning, bin, cursor == :bin(bin))
+  }
 }
 
 pub fn pad_letter(pad: Size) -> Text { "{Char(u8('A' + pad))}" }
@@ -72,10 +77,10 @@ fn draw_link(edit frame: Frame, from: (Int, Int), to: (Int, Int), style: Style) 
   }
 }
 
-fn draw_pad(edit frame: Frame, morning: Morning, pad: Size) {
+fn draw_pad(edit frame: Frame, morning: Morning, pad: Size, is_chosen: Bool) {
   (middle, row) = position(morning.line.belt, :pad(pad))
   machine = morning.line.machine_at(pad)
-  border = if machine is none { faint } else { plain }
+  border = if is_chosen { chosen } else if machine is none { faint } else { plain }
   frame.put(middle - 5, row - 1, "╭─────────╮", border)
   frame.put(middle - 5, row, "╡         ╞", border)
   frame.put(middle - 5, row + 1, "╰─────────╯", border)
@@ -84,6 +89,7 @@ fn draw_pad(edit frame: Frame, morning: Morning, pad: Size) {
   frame.put(middle - 4, row - 1, "{pad_letter(pad)} {title}", Style {
     ..border,
     bold: machine is not none,
+    reverse: is_chosen,
   })
 
   if machine is some(present) {
@@ -94,10 +100,17 @@ fn draw_pad(edit frame: Frame, morning: Morning, pad: Size) {
   if not riding.is_empty() { paint.centred(edit frame, middle, row, riding[1..]) }
 }
 
-fn draw_bin(edit frame: Frame, morning: Morning, bin: Size) {
+fn draw_bin(edit frame: Frame, morning: Morning, bin: Size, is_chosen: Bool) {
   (middle, mouth) = position(morning.line.belt, :bin(bin))
   buyer = morning.line.buyer_at(bin)
-  border = if buyer is some(present) { paint.material_style(present.material) } else { faint }
+  border = if is_chosen {
+    chosen
+  } else if buyer is some(present) {
+    paint.material_style(present.material)
+  } else {
+    faint
+  }
+
   for row in mouth..floor_row { frame.put(middle - 6, row, "│           │", border) }
   frame.put(middle - 6, floor_row, "╰───────────╯", border)
 
@@ -106,10 +119,11 @@ fn draw_bin(edit frame: Frame, morning: Morning, bin: Size) {
 
   contents = morning.pieces_at(:bin(bin))
   frame.put(middle - 5, floor_row - 1, paint.grams(contents.sum(piece => piece.grams())), faint)
-  present = buyer else return paint.centred(edit frame, middle, floor_row, [run("Tip", border)])
+  label = Style { ..border, bold: buyer is not none, reverse: is_chosen }
+  present = buyer else return paint.centred(edit frame, middle, floor_row, [run("Tip", label)])
 
   material = present.material
-  name = run("{material.symbol} {material.title}", Style { ..border, bold: true })
+  name = run("{material.symbol} {material.title}", label)
   paint.centred(edit frame, middle, floor_row, [name])
 
   is_clean = present.accepts(contents)

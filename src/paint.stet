@@ -47,3 +47,8 @@ pub fn centred(edit frame: Frame, middle: Int, row: Int, runs: [Run]) {
 pub fn right_aligned(edit frame: Frame, end: Int, row: Int, runs: [Run]) {
   frame.put_row(end - tui.row_width(runs), row, runs)
 }
+
+pub fn heading(edit frame: Frame, row: Int, text: Str) {
+  frame.put(0, row, "─".repeat(page_width), faint)
+  frame.put(2, row, " {text} ", strong)
+}

@@ -5,11 +5,13 @@ import ./app { App }
 import ./board
 import ./days { week }
 import ./paint { chosen, faint, good, page_height, page_width, plain, run, strong }
+import ./panel
 
 const beat = 250ms
 
 // This runs again after every key or timer, so the state only changes inside a handler.
 pub fn show(edit app: App) {
+  line_keys(edit app)
   belt_keys(edit app)
   if ui.is_pressed(:char('q')) { ui.quit() }
 
@@ -21,6 +23,20 @@ pub fn show(edit app: App) {
       frame.put_frame((frame.columns - page_width) / 2, (frame.rows - page_height) / 2, page(app))
     }
   })
+}
+
+fn line_keys(edit app: App) {
+  if ui.is_pressed(:left) { app.move_cursor(:left) }
+  if ui.is_pressed(:right) { app.move_cursor(:right) }
+  if ui.is_pressed(:up) { app.move_cursor(:up) }
+  if ui.is_pressed(:down) { app.move_cursor(:down) }
+  for choice, digit in "123456789".char_list() {
+    if ui.is_pressed(:char(digit)) { app.put(choice) }
+  }
+
+  if ui.is_pressed(:char('x')) or ui.is_pressed(:delete) { app.clear() }
+  if ui.is_pressed(:char('+')) or ui.is_pressed(:char('=')) { app.turn_dial(:up) }
+  if ui.is_pressed(:char('-')) { app.turn_dial(:down) }
 }
 
 fn belt_keys(edit app: App) {
@@ -37,8 +53,16 @@ fn belt_keys(edit app: App) {
 fn page(app: App) -> Frame {
   var frame = Frame.new((page_width, page_height))
   draw_header(edit frame, app)
-  board.draw(edit frame, app.morning())
-  draw_keys(edit frame, [("Space", "step"), ("b", "back"), ("Enter", "run"), ("q", "quit")])
+  board.draw(edit frame, app.morning(), app.cursor)
+  panel.draw(edit frame, app.morning(), app.cursor)
+  draw_keys(edit frame, [
+    ("←↑↓→", "move"),
+    ("+-", "dial"),
+    ("Space", "step"),
+    ("b", "back"),
+    ("Enter", "run"),
+    ("q", "quit"),
+  ])
   frame
 }
 

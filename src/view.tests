@@ -1,5 +1,10 @@
 // A Session runs the view with no terminal.
 
+const up = "\x1b[A"
+const down = "\x1b[B"
+const right = "\x1b[C"
+const left = "\x1b[D"
+
 type Player { app: App, session: ui.Session }
 
 fn Player.new() -> Player { Player { app: App.new(), session: ui.Session.new((80, 24)) } }
@@ -65,4 +70,41 @@ test "the week goes round, and a day stays as it was left" {
 test "a window of any size can be drawn" (columns: u8, rows: u8) {
   var player = Player { app: App.new(), session: ui.Session.new((Int(columns), Int(rows))) }
   expect player.press("pe").contains("Sunday") == (columns >= 80 and rows >= 24)
+}
+
+// Swaps the two machines, and then the two bins below them.
+const monday_solution = "2{down}1"
+
+test "reordering Monday's line wins the day, once the morning has run to its end" {
+  expect screen_after(monday_solution).contains("A Magnet")
+  expect screen_after("{monday_solution}e").contains("30¢ goal 30¢ record 30¢ ★TWTFSS")
+  expect screen_after("{monday_solution}{" ".repeat(10)}").contains("MTWTFSS")
+}
+
+test "a worse line doesn't take a win away" {
+  expect screen_after("{monday_solution}e{up}xe").contains("★TWTFSS")
+}
+
+test "a dial changes the label and the rule together" {
+  screen = screen_after("+")
+  expect screen.contains("< 10 cm") and screen.contains("A Sieve drops what is under 10 cm")
+  expect screen_after("+-") == screen_after("")
+}
+
+test "a change puts the rubbish back in the cart" {
+  keys: Text = each("2", "x", "+", "{down}1")
+  expect screen_after("   {keys}").contains("step 0 ")
+}
+
+test "a key that changes nothing leaves the morning where it is" {
+  keys: Text = each("1", "9", "{right}{left}", "{down}+", "{down}x")
+  expect screen_after("   {keys}").contains("step 3 ")
+}
+
+test "the cursor can be seen without colour" {
+  var player = Player.new()
+  _ = player.press(right)
+  expect ui.highlighted_text(player.look()).contains("B Magnet")
+  _ = player.press(down)
+  expect ui.highlighted_text(player.look()).contains("■ Steel")
 }
