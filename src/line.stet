@@ -1,7 +1,8 @@
 // The player's arrangement: which machine stands on each pad, and whose bin is below each chute.
 import ./belt { Belt, Place }
 import ./buyer { Buyer }
-import ./machine { Machine, Turn }
+import ./machine { Machine, Turn, Verdict }
+import ./rubbish { Piece }
 import ./slots { Slots }
 
 pub type Line {
@@ -32,6 +33,10 @@ pub fn Line.new(take belt: Belt, take machines: List<Machine>, bins: [Buyer?]) -
 }
 
 pub fn Line.machine_at(self, pad: Size) -> Machine? { @machines.get(try try @pads.held.get(pad)) }
+
+pub fn Line.verdict(self, pad: Size, piece: Piece) -> Verdict {
+  if @machine_at(pad) is some(machine) { machine.verdict(piece) } else { :rides_on }
+}
 
 pub fn Line.buyer_at(self, bin: Size) -> Buyer? { @buyers.get(try try @bins.held.get(bin)) }
 

@@ -24,8 +24,13 @@ pub table Turn | notches: Int {
   down         | -1
 }
 
-// Whether the piece meets the machine's test. A crusher crushes such a piece, and the others drop
-// it.
+pub table Verdict | past: Str | arrow: Str {
+  rides_on        | "rode on" | "→"
+  dropped         | "dropped" | "↓"
+  crushed         | "crushed" | "✕"
+}
+
+// Whether the piece meets the machine's test.
 pub fn Machine.takes(self, piece: Piece) -> Bool {
   match self {
     :magnet(min_steel) => piece.grams_of(:steel) * 100 >= piece.grams() * min_steel
@@ -36,6 +41,10 @@ pub fn Machine.takes(self, piece: Piece) -> Bool {
     }
     :crusher(gap) => piece.length() >= gap
   }
+}
+
+pub fn Machine.verdict(self, piece: Piece) -> Verdict {
+  if not @takes(piece) { :rides_on } else if self is :crusher(_) { :crushed } else { :dropped }
 }
 
 // A machine can't tell two pieces apart if they have the same length, weight and materials.

@@ -140,12 +140,14 @@ fn next_stops(line: Line, index: Size, piece: Piece) -> List<Stop> {
   }
 
   pad = line.belt.pads[index]
-  machine = line.machine_at(index) else return [Stop { place: pad.onward, piece }]
-  if not machine.takes(piece) { return [Stop { place: pad.onward, piece }] }
-  if machine is not :crusher(_) { return [Stop { place: pad.chute, piece }] }
-
-  fragments = piece.crushed()
-  List.filled_by(fragments.size, fragment => {
-    Stop { place: pad.onward, piece: fragments[fragment], fragment }
-  })
+  match line.verdict(index, piece) {
+    :rides_on => [Stop { place: pad.onward, piece }]
+    :dropped => [Stop { place: pad.chute, piece }]
+    :crushed => {
+      fragments = piece.crushed()
+      List.filled_by(fragments.size, fragment => {
+        Stop { place: pad.onward, piece: fragments[fragment], fragment }
+      })
+    }
+  }
 }

@@ -52,3 +52,21 @@ pub fn heading(edit frame: Frame, row: Int, text: Str) {
   frame.put(0, row, "─".repeat(page_width), faint)
   frame.put(2, row, " {text} ", strong)
 }
+
+pub fn paragraph(edit frame: Frame, top: Int, runs: [Run]) {
+  for at, row in tui.wrap(runs, page_width - 2) { frame.put_row(1, top + at, row) }
+}
+
+pub fn measurements(piece: Piece) -> Text {
+  "{piece.length()} cm".pad_start(5) + grams(piece.grams()).pad_start(6)
+}
+
+// A joined piece also shows how much of its weight is in the parts after the first.
+pub fn described(piece: Piece) -> List<Run> {
+  var runs = symbols(piece) + [run(" {piece.title()}")]
+  for part in piece.parts[1..] {
+    runs.extend([run(" {part.grams * 100 / piece.grams()}%", faint), symbol(part.material)])
+  }
+
+  runs
+}

@@ -2,20 +2,109 @@
 import extra/tui { Frame, Run, Style }
 import ./belt { Place }
 import ./board { pad_letter }
+import ./days { Day }
 import ./line { Line }
+import ./machine { Verdict }
 import ./morning { Morning }
-import ./paint { chosen, faint, page_width, plain, run, strong }
+import ./paint { bad, chosen, faint, good, page_width, plain, run, strong }
+import ./rubbish { Piece }
 
 const choices_row = 14
 const heading_row = 15
+const list_row = 16
+const list_rows = 5
+const message_row = 21
 
-pub fn draw(edit frame: Frame, morning: Morning, cursor: Place) {
+pub fn draw(edit frame: Frame, day: Day, morning: Morning, cursor: Place) {
   line = morning.line
   frame.put_row(1, choices_row, choices(line, cursor))
   paint.heading(edit frame, heading_row, match cursor {
     :pad(pad) => pad_heading(line, pad)
     :bin(bin) => bin_heading(line, bin)
   })
+
+  // At a pad, the list is of the whole cartload, marked with what this machine would do to it.
+  draw_list(edit frame, match cursor {
+    :pad(pad) => {
+      tally(morning.delivery.sorted_by(item => (Int(item.parts[0].material), item.grams())))
+        .map(((item, count)) => Entry {
+          mark: verdict_mark(line.verdict(pad, item)),
+          piece: item,
+          count,
+        })
+    }
+    :bin(_) => tally(morning.pieces_at(cursor))
+      .map(((piece, count)) => Entry { mark: run(" "), piece, count })
+  })
+
+  paint.paragraph(edit frame, message_row, message(day, morning))
+}
+
+data Entry { mark: Run, piece: Piece, count: Int }
+
+// Counts the pieces that are alike, in the order that they first appear.
+fn tally(pieces: [Piece]) -> List<(Piece, Int)> {
+  var counts = Map<Piece, Int>()
+  for piece in pieces { counts.increment(piece) }
+  counts.map((piece, count) => (piece, count))
+}
+
+fn verdict_mark(verdict: Verdict) -> Run {
+  run(verdict.arrow, if verdict is :rides_on { faint } else { chosen })
+}
+
+fn draw_list(edit frame: Frame, entries: [Entry]) {
+  room = 2 * list_rows
+  shown = if entries.size <= room { entries } else { entries[..room - 1] }
+  for at, entry in shown {
+    (left, row) = (1 + at / list_rows * page_width / 2, list_row + at % list_rows)
+    count = run("{entry.count}× ".pad_start(4), faint)
+    frame.put_row(left, row, [entry.mark, count] + paint.described(entry.piece))
+    paint.right_aligned(edit frame, left + 38, row, [run(paint.measurements(entry.piece))])
+  }
+
+  if shown.size < entries.size {
+    frame.put(
+      page_width / 2 + 3,
+      list_row + list_rows - 1,
+      "and {entries.size - shown.size} more kinds",
+      faint,
+    )
+  }
+}
+
+fn message(day: Day, morning: Morning) -> List<Run> {
+  if morning.steps == 0 { return [run(day.brief, Style { italic: true })] }
+  if not morning.is_over() { return next_step(morning) }
+
+  earned = morning.earnings()
+  if earned >= day.record {
+    [
+      run("{earned}¢! Nobody in the village has done better.", good),
+      run(" Press n for another day."),
+    ]
+  } else if earned >= day.goal {
+    [
+      run("{earned}¢ wins the day.", good),
+      run(" Press n for another, or try for the record of {day.record}¢."),
+    ]
+  } else {
+    [run("{earned}¢ is {day.goal - earned}¢ short of the goal.", bad)]
+  }
+}
+
+// Says what each pad is about to do.
+fn next_step(morning: Morning) -> List<Run> {
+  var runs: List<Run> = [run("Next:", faint)]
+  for pad in 0..morning.line.belt.pads.size {
+    var fates =
+      morning.pieces_at(:pad(pad)).map(piece => (piece.title(), morning.line.verdict(pad, piece)))
+    fates.dedup()
+    if not fates.is_empty() { runs.push(run("  {pad_letter(pad)}", strong)) }
+    for (title, verdict) in fates { runs.extend([run(" {title} "), verdict_mark(verdict)]) }
+  }
+
+  runs
 }
 
 fn choices(line: Line, cursor: Place) -> List<Run> {

@@ -46,6 +46,14 @@ pub fn Piece.length(self) -> Int {
   longest
 }
 
+pub fn Piece.title(self) -> Text {
+  match @form {
+    :whole => @name
+    :squashed => "crushed {@name}"
+    :shard => "{@name} shard"
+  }
+}
+
 pub fn Piece.is_joined(self) -> Bool { @parts.size > 1 }
 
 // Frees the parts. Glass breaks into shards, and anything else is squashed to half its length.

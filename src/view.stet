@@ -54,7 +54,7 @@ fn page(app: App) -> Frame {
   var frame = Frame.new((page_width, page_height))
   draw_header(edit frame, app)
   board.draw(edit frame, app.morning(), app.cursor)
-  panel.draw(edit frame, app.morning(), app.cursor)
+  panel.draw(edit frame, app.today(), app.morning(), app.cursor)
   draw_keys(edit frame, [
     ("←↑↓→", "move"),
     ("+-", "dial"),

@@ -108,3 +108,34 @@ test "the cursor can be seen without colour" {
   _ = player.press(down)
   expect ui.highlighted_text(player.look()).contains("■ Steel")
 }
+
+fn row_with(screen: Str, text: Str) -> Text {
+  row = screen.lines().first_where(line => line.contains(text)) else panic("no {text} in {screen}")
+  row.words().list().join(" ")
+}
+
+test "at a pad, the cartload is listed with what that machine would do to each item" {
+  expect row_with(screen_after(""), "bolt") == "↓ 3× ■ bolt 2 cm 40 g"
+  expect row_with(screen_after("x"), "bolt") == "→ 3× ■ bolt 2 cm 40 g"
+  expect row_with(screen_after("nn"), "jam jar").starts_with("✕ 4× ◆+■ jam jar 9%■ 12 cm 220 g")
+}
+
+test "at a bin, its contents are listed" {
+  screen = screen_after("e{down}{right}")
+  expect row_with(screen, "food tin") == "2× ■ food tin 11 cm 60 g" and not screen.contains("bolt")
+}
+
+test "the message gives the brief, then what's about to happen, and then the result" {
+  expect screen_after("").contains("What meets a machine's test drops")
+  expect row_with(screen_after("  "), "Next:") == "Next: A grit ↓ B food tin ↓"
+  expect screen_after("e").contains("24¢ is 6¢ short of the goal.")
+  expect screen_after("{monday_solution}e").contains("Nobody in the village has done better.")
+}
+
+test "every day's brief and cartload fit on the screen" {
+  for index, day in week {
+    screen = screen_after("n".repeat(index))
+    expect screen.lines()[21..23].map(line => line.trim()).join(" ").trim() == day.brief
+    expect day.delivery.all(item => screen.contains(item.name))
+  }
+}
