@@ -1,0 +1,89 @@
+// Finds the pieces that reached the wrong bin, and follows one of them back up the line.
+import ./belt { Place }
+import ./line { Line }
+import ./morning { Load, Morning, Stop }
+import ./rubbish { Piece }
+
+// Stands for `count` pieces of one kind in one bin, which all came the same way.
+pub data Stray { load: Load, bin: Size, count: Int = 1 }
+
+// In a buyer's bin, this is the weight that the buyer doesn't want. In the tip, it's the weight
+// that one of the day's buyers does.
+pub fn misplaced_grams(line: Line, bin: Size, piece: Piece) -> Int {
+  if line.buyer_at(bin) is some(buyer) { return piece.grams() - piece.grams_of(buyer.material) }
+  piece.parts
+    .filter(part => line.buyers.any(buyer => buyer.material == part.material))
+    .sum(part => part.grams)
+}
+
+pub fn is_stray(line: Line, bin: Size, piece: Piece) -> Bool {
+  misplaced_grams(line, bin, piece) > 0
+}
+
+// Those that spoil a bin come first, and then the heaviest.
+pub fn strays(morning: Morning) -> List<Stray> {
+  var found = List<Stray>()
+  for load in morning.loads {
+    :bin(bin) = load.now.place else continue
+    if not is_stray(morning.line, bin, load.now.piece) { continue }
+
+    title = load.now.piece.title()
+    if found.find_where(stray => stray.bin == bin and stray.load.now.piece.title() == title)
+        is some(at) {
+      found[at].count += 1
+    } else {
+      found.push(Stray { load, bin })
+    }
+  }
+
+  found.sorted_by(stray => {
+    grams = stray.count * misplaced_grams(morning.line, stray.bin, stray.load.now.piece)
+    (not is_spoiled(morning, stray.bin), -grams)
+  })
+}
+
+fn is_spoiled(morning: Morning, bin: Size) -> Bool {
+  morning.line.buyer_at(bin) is some(buyer) and not buyer.accepts(morning.pieces_at(:bin(bin)))
+}
+
+pub type Inquiry {
+  pub readonly morning: Morning,  // as it was when the inquiry began
+  pub readonly strays: List<Stray>,
+  pub readonly chosen: Size,
+  pub readonly stop: Size,  // how far along the chosen stray's trail the player is looking
+}
+
+// Starts where a stray landed, in the bin at `near` if that has one. It's none if nothing has
+// strayed.
+pub fn Inquiry.open(morning: Morning, near: Place) -> Inquiry? {
+  found = strays(morning)
+  if found.is_empty() { return none }
+  chosen = found.find_where(stray => stray.load.now.place == near) else 0
+  Inquiry { morning, strays: found, chosen, stop: found[chosen].load.past.size }
+}
+
+pub fn Inquiry.stray(self) -> read Stray { @strays[@chosen] }
+
+pub fn Inquiry.trail(self) -> List<Stop> { @stray().load.past + [@stray().load.now] }
+
+pub fn Inquiry.change_stray(edit self, offset: Int) {
+  @chosen = (@chosen + offset).floor_mod(@strays.size)
+  @stop = @stray().load.past.size
+}
+
+pub fn Inquiry.rewind(edit self) {
+  if @stop > 0 { @stop -= 1 }
+}
+
+pub fn Inquiry.advance(edit self) {
+  if @stop < @stray().load.past.size { @stop += 1 }
+}
+
+// The stray as it was at this stop. Before a crusher, that's the item that it was part of.
+pub fn Inquiry.followed(self) -> Load {
+  trail = @trail()
+  Load { item: @stray().load.item, past: copy trail[..@stop], now: trail[@stop] }
+}
+
+// The whole station at that moment. Item 0 reaches the first pad at step 1, and nothing ever waits.
+pub fn Inquiry.scene(self) -> Morning { @morning.at_step(@stray().load.item + 1 + @stop) }
