@@ -2,6 +2,7 @@
 import ./belt { Place }
 import ./cursor { Direction }
 import ./days { Day, week }
+import ./inquiry { Inquiry }
 import ./line { Line }
 import ./machine { Turn }
 import ./morning { Morning }
@@ -10,6 +11,7 @@ pub type App {
   pub readonly day: Size = 0,
   pub readonly cursor: Place = :pad(0),
   pub readonly is_running: Bool = false,
+  pub inquiry: Inquiry? = none,
 
   // Both have an entry for each day. `best` only counts mornings that ran to their end.
   mornings: List<Morning>,
@@ -95,4 +97,15 @@ fn App.rebuild(edit self, take line: Line) {
   if line == @morning().line { return }
   @is_running = false
   @mornings[@day] = Morning.new(line, @today().delivery)
+}
+
+// This does nothing unless something has strayed.
+pub fn App.open_inquiry(edit self) {
+  @inquiry = Inquiry.open(@morning(), @cursor)
+  if @inquiry is not none { @is_running = false }
+}
+
+// Leaves the cursor where the player was looking, ready for her to mend it.
+pub fn App.close_inquiry(edit self) {
+  if @inquiry.take() is some(closed) { @cursor = closed.followed().now.place }
 }

@@ -1,6 +1,7 @@
 // Draws the station: the cart, the belts with their machines, and the bins.
 import extra/tui { Frame, Run, Style }
 import ./belt { Belt, Place }
+import ./inquiry
 import ./morning { Load, Morning }
 import ./paint { bad, chosen, faint, good, page_width, plain, run, strong }
 
@@ -10,15 +11,18 @@ const side_belt_row = 7
 const floor_row = 13
 const column_width = 13
 
-pub fn draw(edit frame: Frame, morning: Morning, cursor: Place) {
+// `followed` is picked out, along with the way that it has come.
+pub fn draw(edit frame: Frame, morning: Morning, cursor: Place, followed: Load?) {
+  belt = morning.line.belt
   draw_cart(edit frame, morning)
-  draw_belts(edit frame, morning.line.belt)
-  for pad in 0..morning.line.belt.pads.size {
-    draw_pad(edit frame, morning, pad, cursor == :pad(pad))
+  draw_belts(edit frame, belt)
+  if followed is some(load) { draw_route(edit frame, belt, load) }
+  for pad in 0..belt.pads.size {
+    draw_pad(edit frame, morning, pad, cursor == :pad(pad), followed)
   }
 
-  for bin in 0..morning.line.belt.bin_count() {
-    draw_bin(edit frame, morning, bin, cursor == :bin(bin))
+  for bin in 0..belt.bin_count() {
+    draw_bin(edit frame, morning, bin, cursor == :bin(bin), followed)
   }
 }
 
@@ -61,11 +65,20 @@ fn draw_cart(edit frame: Frame, morning: Morning) {
 
 // Belts run from middle to middle, and the pads are drawn over their ends.
 fn draw_belts(edit frame: Frame, belt: Belt) {
-  frame.put(0, main_belt_row, "═".repeat(position(belt, :pad(0)).0), faint)
+  draw_link(edit frame, (0, main_belt_row), position(belt, :pad(0)), faint)
   for index, pad in belt.pads {
     for exit in [pad.chute, pad.onward] {
       draw_link(edit frame, position(belt, :pad(index)), position(belt, exit), faint)
     }
+  }
+}
+
+fn draw_route(edit frame: Frame, belt: Belt, load: Load) {
+  var from = (0, main_belt_row)
+  for stop in load.past + [load.now] {
+    to = position(belt, stop.place)
+    draw_link(edit frame, from, to, chosen)
+    from = to
   }
 }
 
@@ -77,7 +90,7 @@ fn draw_link(edit frame: Frame, from: (Int, Int), to: (Int, Int), style: Style) 
   }
 }
 
-fn draw_pad(edit frame: Frame, morning: Morning, pad: Size, is_chosen: Bool) {
+fn draw_pad(edit frame: Frame, morning: Morning, pad: Size, is_chosen: Bool, followed: Load?) {
   (middle, row) = position(morning.line.belt, :pad(pad))
   machine = morning.line.machine_at(pad)
   border = if is_chosen { chosen } else if machine is none { faint } else { plain }
@@ -96,11 +109,14 @@ fn draw_pad(edit frame: Frame, morning: Morning, pad: Size, is_chosen: Bool) {
     paint.centred(edit frame, middle, row + 1, [run(present.label(), strong)])
   }
 
-  riding = loads_at(morning, :pad(pad)).flat_map(load => [run(" ")] + paint.symbols(load.now.piece))
+  riding = loads_at(morning, :pad(pad)).flat_map(load => {
+    [run(" ")] + paint.symbols(load.now.piece).map(symbol => marked(symbol, followed == load))
+  })
+
   if not riding.is_empty() { paint.centred(edit frame, middle, row, riding[1..]) }
 }
 
-fn draw_bin(edit frame: Frame, morning: Morning, bin: Size, is_chosen: Bool) {
+fn draw_bin(edit frame: Frame, morning: Morning, bin: Size, is_chosen: Bool, followed: Load?) {
   (middle, mouth) = position(morning.line.belt, :bin(bin))
   buyer = morning.line.buyer_at(bin)
   border = if is_chosen {
@@ -114,7 +130,12 @@ fn draw_bin(edit frame: Frame, morning: Morning, bin: Size, is_chosen: Bool) {
   for row in mouth..floor_row { frame.put(middle - 6, row, "│           │", border) }
   frame.put(middle - 6, floor_row, "╰───────────╯", border)
 
-  heap = loads_at(morning, :bin(bin)).map(load => paint.heap_symbol(load.now.piece))
+  heap = loads_at(morning, :bin(bin)).map(load => {
+    var symbol = paint.heap_symbol(load.now.piece)
+    if inquiry.is_stray(morning.line, bin, load.now.piece) { symbol.style.color = :red }
+    marked(symbol, followed == load)
+  })
+
   draw_heap(edit frame, middle - 5, mouth, floor_row - 2, heap)
 
   contents = morning.pieces_at(:bin(bin))
@@ -147,6 +168,10 @@ fn draw_heap(edit frame: Frame, left: Int, top: Int, end: Int, heap: [Run]) {
   for at, symbol in shown {
     frame.put(left + at % per_row * stride, end - 1 - at / per_row, symbol.text, symbol.style)
   }
+}
+
+fn marked(symbol: Run, is_followed: Bool) -> Run {
+  if is_followed { run(symbol.text, Style { ..chosen, reverse: true }) } else { symbol }
 }
 
 fn loads_at(morning: Morning, place: Place) -> List<Load> {

@@ -86,6 +86,20 @@ pub fn Machine.rule(self) -> Text {
   }
 }
 
+// What the test finds in this piece, in a few words.
+pub fn Machine.finding(self, piece: Piece) -> Text {
+  under = if @takes(piece) { "under" } else { "not under" }
+  match self {
+    :magnet(_) => "{piece.grams_of(:steel) * 100 / piece.grams()}% steel"
+    :sieve(hole) => "{under} {hole} cm"
+    :blower(lift) => "{under} {lift} g"
+    :picker(material) if @takes(piece) => "is {material.name}"
+    :picker(_) if piece.length() < picker_reach => "too small to grab"
+    :picker(material) => "isn't {material.name}"
+    :crusher(gap) => if @takes(piece) { "at least {gap} cm" } else { "under {gap} cm" }
+  }
+}
+
 // Returns the machine with its dial moved one notch. The dial goes all the way round.
 pub fn Machine.turned(self, turn: Turn) -> Machine {
   match self {

@@ -68,3 +68,18 @@ test "a label shows the same test as the rule" {
   expect machines.map(machine => machine.label())
     == ["■ ≥ 25%", "< 5 cm", "< 50 g", "● ≥ 8 cm", "≥ 15 cm"]
 }
+
+test "a finding gives the reason for the verdict" {
+  jar = capped_jar(200, 20)
+  machines = [Machine.magnet(25), :sieve(15), :blower(200), :crusher(5), :crusher(15)]
+  expect machines.map(machine => "{machine.finding(jar)}: {machine.verdict(jar).past}") == [
+    "9% steel: rode on",
+    "under 15 cm: dropped",
+    "not under 200 g: rode on",
+    "at least 5 cm: crushed",
+    "under 15 cm: rode on",
+  ]
+  expect Machine.picker(:glass).finding(jar) == "is glass"
+  expect Machine.picker(:steel).finding(jar) == "isn't steel"
+  expect Machine.picker(:glass).finding(lump(:glass, 66, 2)) == "too small to grab"
+}

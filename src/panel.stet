@@ -3,6 +3,7 @@ import extra/tui { Frame, Run, Style }
 import ./belt { Place }
 import ./board { pad_letter }
 import ./days { Day }
+import ./inquiry
 import ./line { Line }
 import ./machine { Verdict }
 import ./morning { Morning }
@@ -23,24 +24,33 @@ pub fn draw(edit frame: Frame, day: Day, morning: Morning, cursor: Place) {
     :bin(bin) => bin_heading(line, bin)
   })
 
-  // At a pad, the list is of the whole cartload, marked with what this machine would do to it.
   draw_list(edit frame, match cursor {
-    :pad(pad) => {
-      tally(morning.delivery.sorted_by(item => (Int(item.parts[0].material), item.grams())))
-        .map(((item, count)) => Entry {
-          mark: verdict_mark(line.verdict(pad, item)),
-          piece: item,
-          count,
-        })
-    }
-    :bin(_) => tally(morning.pieces_at(cursor))
-      .map(((piece, count)) => Entry { mark: run(" "), piece, count })
+    :pad(pad) => cartload_entries(morning, pad)
+    :bin(bin) => bin_entries(morning, bin)
   })
 
   paint.paragraph(edit frame, message_row, message(day, morning))
 }
 
 data Entry { mark: Run, piece: Piece, count: Int }
+
+// The whole cartload, marked with what this pad would do to each item as it left the cart.
+fn cartload_entries(morning: Morning, pad: Size) -> List<Entry> {
+  items = morning.delivery.sorted_by(item => (Int(item.parts[0].material), item.grams()))
+  tally(items).map(((piece, count)) => {
+    Entry { mark: verdict_mark(morning.line.verdict(pad, piece)), piece, count }
+  })
+}
+
+// Strays come first, and are marked.
+fn bin_entries(morning: Morning, bin: Size) -> List<Entry> {
+  pieces =
+    morning.pieces_at(:bin(bin)).sorted_by(piece => not inquiry.is_stray(morning.line, bin, piece))
+  tally(pieces).map(((piece, count)) => {
+    mark = if inquiry.is_stray(morning.line, bin, piece) { "!" } else { " " }
+    Entry { mark: run(mark, bad), piece, count }
+  })
+}
 
 // Counts the pieces that are alike, in the order that they first appear.
 fn tally(pieces: [Piece]) -> List<(Piece, Int)> {
@@ -89,7 +99,10 @@ fn message(day: Day, morning: Morning) -> List<Run> {
       run(" Press n for another, or try for the record of {day.record}¢."),
     ]
   } else {
-    [run("{earned}¢ is {day.goal - earned}¢ short of the goal.", bad)]
+    [
+      run("{earned}¢ is {day.goal - earned}¢ short of the goal.", bad),
+      run(" Press f to follow a stray piece back up the line."),
+    ]
   }
 }
 

@@ -4,15 +4,40 @@ import extra/tui { Frame, Run, Style }
 import ./app { App }
 import ./board
 import ./days { week }
+import ./morning { Morning }
 import ./paint { chosen, faint, good, page_height, page_width, plain, run, strong }
 import ./panel
+import ./trail
 
 const beat = 250ms
 
+const line_hints = [
+  ("←↑↓→", "move"),
+  ("+-", "dial"),
+  ("Space", "step"),
+  ("b", "back"),
+  ("Enter", "run"),
+  ("f", "follow"),
+  ("q", "quit"),
+]
+
+const inquiry_hints = [
+  ("←", "rewind"),
+  ("→", "forward"),
+  ("↑↓", "other strays"),
+  ("Enter", "mend the line here"),
+  ("q", "quit"),
+]
+
 // This runs again after every key or timer, so the state only changes inside a handler.
 pub fn show(edit app: App) {
-  line_keys(edit app)
-  belt_keys(edit app)
+  if app.inquiry is none {
+    line_keys(edit app)
+    belt_keys(edit app)
+  } else {
+    inquiry_keys(edit app)
+  }
+
   if ui.is_pressed(:char('q')) { ui.quit() }
 
   ui.canvas((edit frame) => {
@@ -47,32 +72,49 @@ fn belt_keys(edit app: App) {
   if ui.is_pressed(:char('r')) { app.rewind_to(0) }
   if ui.is_pressed(:char('n')) { app.change_day(1) }
   if ui.is_pressed(:char('p')) { app.change_day(-1) }
+  if ui.is_pressed(:char('f')) { app.open_inquiry() }
   if app.is_running and ui.every("belt", beat) { app.tick() }
+}
+
+fn inquiry_keys(edit app: App) {
+  if edit app.inquiry is some(following) {
+    if ui.is_pressed(:left) or ui.is_pressed(:char('b')) or ui.is_pressed(:backspace) {
+      following.rewind()
+    }
+
+    if ui.is_pressed(:right) or ui.is_pressed(:char(' ')) { following.advance() }
+    if ui.is_pressed(:up) { following.change_stray(-1) }
+    if ui.is_pressed(:down) or ui.is_pressed(:char('f')) { following.change_stray(1) }
+  }
+
+  if ui.is_pressed(:escape) or ui.is_pressed(:enter) { app.close_inquiry() }
 }
 
 fn page(app: App) -> Frame {
   var frame = Frame.new((page_width, page_height))
-  draw_header(edit frame, app)
-  board.draw(edit frame, app.morning(), app.cursor)
-  panel.draw(edit frame, app.today(), app.morning(), app.cursor)
-  draw_keys(edit frame, [
-    ("←↑↓→", "move"),
-    ("+-", "dial"),
-    ("Space", "step"),
-    ("b", "back"),
-    ("Enter", "run"),
-    ("q", "quit"),
-  ])
+  if app.inquiry is some(following) {
+    (scene, followed) = (following.scene(), following.followed())
+    draw_header(edit frame, app, scene)
+    board.draw(edit frame, scene, followed.now.place, followed)
+    trail.draw(edit frame, following)
+    draw_keys(edit frame, inquiry_hints)
+  } else {
+    draw_header(edit frame, app, app.morning())
+    board.draw(edit frame, app.morning(), app.cursor, followed: none)
+    panel.draw(edit frame, app.today(), app.morning(), app.cursor)
+    draw_keys(edit frame, line_hints)
+  }
+
   frame
 }
 
-fn draw_header(edit frame: Frame, app: App) {
+fn draw_header(edit frame: Frame, app: App, morning: Morning) {
   today = app.today()
   frame.put_row(1, 0, [run(today.name, strong), run(": {today.title}")])
 
-  earned = app.morning().earnings()
+  earned = morning.earnings()
   var runs: List<Run> = [
-    run("step {app.morning().steps}  ", faint),
+    run("step {morning.steps}  ", faint),
     run("{earned}¢", if earned >= today.goal { good } else { strong }),
     run(" goal {today.goal}¢ "),
     run("record {today.record}¢ ", faint),

@@ -139,3 +139,43 @@ test "every day's brief and cartload fit on the screen" {
     expect day.delivery.all(item => screen.contains(item.name))
   }
 }
+
+test "a stray is marked in its bin's list" {
+  expect row_with(screen_after("e{down}"), "bolt") == "! 3× ■ bolt 2 cm 40 g"
+}
+
+test "following a shard shows each test that it met, and its condition at the time" {
+  rows = screen_after("nnef").lines()[14..19].map(row => row.words().list().join(" "))
+  expect rows[0].contains("Stray 1 of 2: 12× jar shard in the tip")
+  expect rows[1..] == [
+    "A Crusher ≥ 5 cm ◆+■ jam jar 9%■ 12 cm 220 g at least 5 cm: crushed",
+    "B Magnet ■ ≥ 5% ◆ jar shard 2 cm 66 g 0% steel: rode on",
+    "C Sieve < 5 cm ◆ jar shard 2 cm 66 g under 5 cm: dropped",
+    "▸In tip ◆ jar shard 2 cm 66 g",
+  ]
+}
+
+test "rewinding takes the whole station back, with the piece picked out" {
+  var player = Player.new()
+  screen = player.press("nnef{left}{left}{left}")
+  expect screen.contains("▸A Crusher") and not screen.contains("Cart empty")
+  expect ui.highlighted_text(player.look()).contains("◆+■")
+  expect player.press(right).contains("▸B Magnet")
+}
+
+test "leaving an inquiry goes back to the present, with the cursor on the machine to mend" {
+  expect screen_after("nnef{left}\r") == screen_after("nne{right}{right}")
+}
+
+test "an inquiry starts with the cursor's bin, and goes round the others" {
+  expect screen_after("ne{down}f").contains("Stray 1 of 5: 2× food tin in the paper bin")
+  expect screen_after("ne{down}f{up}").contains("Stray 5 of 5")
+  expect screen_after("nef")
+    .contains("The bin is spoiled. It's 45% paper, and the buyer asks for 95%.")
+  expect row_with(screen_after("nnnne{down}{down}{right}{right}f"), "Stray")
+    .contains("pop bottle in the aluminium bin")
+}
+
+test "f does nothing when nothing has strayed" {
+  expect screen_after("{monday_solution}ef") == screen_after("{monday_solution}e")
+}

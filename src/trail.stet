@@ -1,0 +1,63 @@
+// Draws an inquiry below the station: each stop that a stray made, and why it went on as it did.
+import extra/tui { Frame, Run }
+import ./board { pad_letter }
+import ./inquiry { Inquiry }
+import ./line { Line }
+import ./morning { Stop }
+import ./paint { bad, chosen, faint, plain, run, strong }
+
+const heading_row = 14
+const message_row = 21
+
+pub fn draw(edit frame: Frame, following: Inquiry) {
+  stray = following.stray()
+  line = following.morning.line
+  number = "{following.chosen + 1} of {following.strays.size}"
+  what = "{stray.count}× {stray.load.now.piece.title()} in {bin_name(line, stray.bin)}"
+  paint.heading(edit frame, heading_row, "Stray {number}: {what}")
+
+  for at, stop in following.trail() {
+    row = heading_row + 1 + at
+    style = if at == following.stop { chosen } else { plain }
+    (station, reason) = explain(line, stop)
+    frame.put(0, row, if at == following.stop { "▸" } else { "" }, chosen)
+    frame.put(1, row, station, style)
+    frame.put_row(20, row, paint.described(stop.piece))
+    frame.put(41, row, paint.measurements(stop.piece), plain)
+    frame.put(54, row, reason, style)
+  }
+
+  paint.paragraph(edit frame, message_row, harm(following))
+}
+
+fn bin_name(line: Line, bin: Size) -> Text {
+  if line.buyer_at(bin) is some(buyer) { "the {buyer.material.name} bin" } else { "the tip" }
+}
+
+// Returns where the piece was, and what happened to it there.
+fn explain(line: Line, stop: Stop) -> (Text, Text) {
+  match stop.place {
+    :bin(bin) => ("In {bin_name(line, bin).trim_prefix("the ")}", "")
+    :pad(pad) => {
+      machine = line.machine_at(pad) else return ("{pad_letter(pad)} empty", "rode on")
+      station = "{pad_letter(pad)} {machine.title()} {machine.label()}"
+      (station, "{machine.finding(stop.piece)}: {machine.verdict(stop.piece).past}")
+    }
+  }
+}
+
+fn harm(following: Inquiry) -> List<Run> {
+  stray = following.stray()
+  line = following.morning.line
+  buyer = line.buyer_at(stray.bin)
+    else return [run("A buyer wanted this, but nothing in the tip is paid for.")]
+
+  contents = following.morning.pieces_at(:bin(stray.bin))
+  purity = buyer.weigh(contents).purity() else panic("the stray is in the bin")
+  state = "It's {purity}% {buyer.material.name}, and the buyer asks for {buyer.purity}%."
+  if buyer.accepts(contents) {
+    [run("This hasn't spoiled the bin. {state}")]
+  } else {
+    [run("The bin is spoiled.", bad), run(" {state}")]
+  }
+}
