@@ -11,6 +11,7 @@ pub type App {
   pub readonly day: Size = 0,
   pub readonly cursor: Place = :pad(0),
   pub readonly is_running: Bool = false,
+  pub is_showing_help: Bool = true,
   pub inquiry: Inquiry? = none,
 
   // Both have an entry for each day. `best` only counts mornings that ran to their end.

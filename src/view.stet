@@ -4,6 +4,7 @@ import extra/tui { Frame, Run, Style }
 import ./app { App }
 import ./board
 import ./days { week }
+import ./help
 import ./morning { Morning }
 import ./paint { chosen, faint, good, page_height, page_width, plain, run, strong }
 import ./panel
@@ -18,6 +19,7 @@ const line_hints = [
   ("b", "back"),
   ("Enter", "run"),
   ("f", "follow"),
+  ("?", "help"),
   ("q", "quit"),
 ]
 
@@ -31,13 +33,16 @@ const inquiry_hints = [
 
 // This runs again after every key or timer, so the state only changes inside a handler.
 pub fn show(edit app: App) {
-  if app.inquiry is none {
+  if app.is_showing_help {
+    help_keys(edit app)
+  } else if app.inquiry is none {
     line_keys(edit app)
     belt_keys(edit app)
   } else {
     inquiry_keys(edit app)
   }
 
+  if ui.is_pressed(:char('?')) { app.is_showing_help = not app.is_showing_help }
   if ui.is_pressed(:char('q')) { ui.quit() }
 
   ui.canvas((edit frame) => {
@@ -48,6 +53,12 @@ pub fn show(edit app: App) {
       frame.put_frame((frame.columns - page_width) / 2, (frame.rows - page_height) / 2, page(app))
     }
   })
+}
+
+fn help_keys(edit app: App) {
+  if ui.is_pressed(:enter) or ui.is_pressed(:char(' ')) or ui.is_pressed(:escape) {
+    app.is_showing_help = false
+  }
 }
 
 fn line_keys(edit app: App) {
@@ -92,7 +103,9 @@ fn inquiry_keys(edit app: App) {
 
 fn page(app: App) -> Frame {
   var frame = Frame.new((page_width, page_height))
-  if app.inquiry is some(following) {
+  if app.is_showing_help {
+    help.draw(edit frame)
+  } else if app.inquiry is some(following) {
     (scene, followed) = (following.scene(), following.followed())
     draw_header(edit frame, app, scene)
     board.draw(edit frame, scene, followed.now.place, followed)

@@ -7,7 +7,12 @@ const left = "\x1b[D"
 
 type Player { app: App, session: ui.Session }
 
-fn Player.new() -> Player { Player { app: App.new(), session: ui.Session.new((80, 24)) } }
+// Starts on Monday, past the opening page.
+fn Player.new(size: (Int, Int) = (80, 24)) -> Player {
+  var player = Player { app: App.new(), session: ui.Session.new(size) }
+  _ = player.press("\r")
+  player
+}
 
 fn Player.look(edit self) -> Frame {
   edit app = @app
@@ -68,7 +73,7 @@ test "the week goes round, and a day stays as it was left" {
 }
 
 test "a window of any size can be drawn" (columns: u8, rows: u8) {
-  var player = Player { app: App.new(), session: ui.Session.new((Int(columns), Int(rows))) }
+  var player = Player.new((Int(columns), Int(rows)))
   expect player.press("pe").contains("Sunday") == (columns >= 80 and rows >= 24)
 }
 
@@ -178,4 +183,26 @@ test "an inquiry starts with the cursor's bin, and goes round the others" {
 
 test "f does nothing when nothing has strayed" {
   expect screen_after("{monday_solution}ef") == screen_after("{monday_solution}e")
+}
+
+test "the help hides the game, ignores its keys and goes back to where it was" {
+  expect screen_after("?").contains("S O R T I N G") and screen_after("").contains("q quit")
+  expect screen_after("ef?2ne?") == screen_after("ef")
+}
+
+test "whatever is pressed, the weights on the screen add up" (day: u8, choices: List<u8>) {
+  var player = Player.new()
+  _ = player.press("n".repeat(day % 7))
+  for choice in choices.first_items(60) {
+    events = player.session.active_events().filter(event => event is not :key(:char('q'), _))
+    player.session.send_event(events[choice % events.size])
+    ledger = player.look().text().lines()[1].cut_text("delivered").1 else continue
+    [delivered, belts, bins] = ledger.replace(",", "")
+        .words()
+        .filter_map(word => word.to_int()) else {
+      panic("can't read {ledger}")
+    }
+
+    expect delivered == belts + bins
+  }
 }

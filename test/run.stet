@@ -1,6 +1,5 @@
 // Types into the built program, PROGRAM, on a terminal of its own, and checks what it draws.
-//
-// Keep this to starting, a key or two and quitting. Test whole screens with a ui.Session.
+// It plays Monday: a run, a look at a stray, and then the win.
 import exec
 import net
 import settings
@@ -28,9 +27,17 @@ fn main() {
   :started(child) = exec.start(program, options) else panic("it didn't start")
   terminal = Exec.stream(child, :input) else panic("it has no terminal")
   var screen = tui.Pane.new(80, 24, 0)
+  wait_for(terminal, edit screen, "Press Enter to play")
+  terminal.add("\r".bytes)
   wait_for(terminal, edit screen, "step 0")
   terminal.add("\r".bytes)
   wait_for(terminal, edit screen, "24¢ goal")
+  terminal.add("f".bytes)
+  wait_for(terminal, edit screen, "under 5 cm: dropped")
+
+  // Mend the line, by swapping the machines and their bins.
+  terminal.add("\x1b[D\r2\x1b[B1e".bytes)
+  wait_for(terminal, edit screen, "Nobody in the village has done better")
   terminal.add("q".bytes)
 
   // Read to the end, since it can't end while the terminal's buffer is full.

@@ -1,0 +1,53 @@
+// The page that opens the game, and that ? brings back.
+import extra/tui { Frame }
+import ./paint { chosen, faint, page_height, page_width, run, strong }
+import ./rubbish { Material }
+
+const story = "The village recycling station is paid only for clean bins. Put the machines in the right order, send the morning's rubbish down the belt, and earn the day's goal. When a piece lands in the wrong bin, rewind it to see why."
+
+const keys = [
+  ("←↑↓→", "move among pads and bins"),
+  ("1-6", "put a machine or bin here"),
+  ("x", "take it away"),
+  ("+ -", "turn a machine's dial"),
+  ("n p", "next or previous day"),
+  ("q", "quit"),
+  ("Space", "one step"),
+  ("b", "one step back"),
+  ("Enter", "run or pause"),
+  ("e r", "go to the end or the start"),
+  ("f", "follow a stray piece"),
+  ("?", "this page"),
+]
+
+const legend = [
+  "↓ drops down the chute    → rides on    ✕ is crushed",
+  "◆+■ is joined, and moves as one until it's crushed. In a heap it's underlined.",
+  "Crushing breaks glass into three 2 cm shards, and halves other lengths.",
+  "Strays are red. A day gets ✓ for reaching its goal, and ★ for the record.",
+]
+
+pub fn draw(edit frame: Frame) {
+  middle = page_width / 2
+  paint.centred(edit frame, middle, 1, [run("D O W N   T H E   S O R T I N G   B E L T", chosen)])
+
+  belt = Material.all.flat_map(material => {
+    [
+      paint.symbol(material),
+      run(" {material.name}", paint.material_style(material)),
+      run(" ══ ", faint),
+    ]
+  })
+
+  frame.put(0, 3, "═".repeat(page_width), faint)
+  paint.centred(edit frame, middle, 3, [run(" ")] + belt)
+  paint.paragraph(edit frame, 5, [run(story)])
+
+  for at, (key, action) in keys {
+    (left, row) = (1 + at / 6 * middle, 10 + at % 6)
+    frame.put_row(left, row, [run(key.pad_end(7), strong), run(action)])
+  }
+
+  for at, line in legend { frame.put_row(1, 17 + at, [run(line)]) }
+  paint.centred(edit frame, middle, page_height - 2, [run("Press Enter to play", strong)])
+}
