@@ -45,8 +45,7 @@ fn position(belt: Belt, place: Place) -> (Int, Int) {
 }
 
 fn draw_cart(edit frame: Frame, morning: Morning) {
-  // The next item is on the right, nearest the belt.
-  waiting = morning.delivery[morning.delivered..].reversed().map(item => paint.heap_symbol(item))
+  waiting = morning.delivery[morning.delivered..].map(item => paint.heap_symbol(item))
   frame.put_row(
     1,
     cart_row,
@@ -95,7 +94,8 @@ fn draw_pad(edit frame: Frame, morning: Morning, pad: Size, is_chosen: Bool, fol
   machine = morning.line.machine_at(pad)
   border = if is_chosen { chosen } else if machine is none { faint } else { plain }
   frame.put(middle - 5, row - 1, "╭─────────╮", border)
-  frame.put(middle - 5, row, "╡         ╞", border)
+  is_fed_from_above = morning.line.belt.pads.any(other => other.chute == :pad(pad))
+  frame.put(middle - 5, row, if is_fed_from_above { "│         ╞" } else { "╡         ╞" }, border)
   frame.put(middle - 5, row + 1, "╰─────────╯", border)
 
   title = if machine is some(present) { present.title() } else { "empty" }

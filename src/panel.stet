@@ -64,6 +64,10 @@ fn verdict_mark(verdict: Verdict) -> Run {
 }
 
 fn draw_list(edit frame: Frame, entries: [Entry]) {
+  if entries.is_empty() {
+    return frame.put(3, list_row, "Nothing has landed here.", faint)
+  }
+
   room = 2 * list_rows
   shown = if entries.size <= room { entries } else { entries[..room - 1] }
   for at, entry in shown {
@@ -101,7 +105,7 @@ fn message(day: Day, morning: Morning) -> List<Run> {
   } else {
     [
       run("{earned}¢ is {day.goal - earned}¢ short of the goal.", bad),
-      run(" Press f to follow a stray piece back up the line."),
+      run(" Press f to follow a stray piece backward."),
     ]
   }
 }
@@ -146,7 +150,8 @@ fn choices(line: Line, cursor: Place) -> List<Run> {
 fn pad_heading(line: Line, pad: Size) -> Text {
   machine =
     line.machine_at(pad) else return "Pad {pad_letter(pad)} is empty, so everything rides on"
-  "{pad_letter(pad)} {machine.title()} {machine.rule()}"
+  aside = if machine is :crusher(_) { ", and drops nothing" } else { "" }
+  "{pad_letter(pad)} {machine.title()} {machine.rule()}{aside}"
 }
 
 fn bin_heading(line: Line, bin: Size) -> Text {

@@ -128,6 +128,7 @@ test "at a pad, the cartload is listed with what that machine would do to each i
 test "at a bin, its contents are listed" {
   screen = screen_after("e{down}{right}")
   expect row_with(screen, "food tin") == "2× ■ food tin 11 cm 60 g" and not screen.contains("bolt")
+  expect screen_after(down).contains("Nothing has landed here.")
 }
 
 test "the message gives the brief, then what's about to happen, and then the result" {
@@ -205,4 +206,9 @@ test "whatever is pressed, the weights on the screen add up" (day: u8, choices: 
 
     expect delivered == belts + bins
   }
+}
+
+test "a bin that holds too much to show says so" {
+  screen = screen_after("pp4{right}x{right}x{down}{right}e")
+  expect screen.contains("│…") and screen.contains("more kinds")
 }

@@ -1,5 +1,5 @@
 // Types into the built program, PROGRAM, on a terminal of its own, and checks what it draws.
-// It plays Monday: a run, a look at a stray, and then the win.
+// It plays Monday: a run, a look at a stray, and then the win. Then it wins Sunday.
 import exec
 import net
 import settings
@@ -38,6 +38,10 @@ fn main() {
   // Mend the line, by swapping the machines and their bins.
   terminal.add("\x1b[D\r2\x1b[B1e".bytes)
   wait_for(terminal, edit screen, "Nobody in the village has done better")
+
+  // Sunday is the largest day.
+  terminal.add("p4-\x1b[C3-\x1b[C6+\x1b[C5---\x1b[C1\x1b[B1\x1b[D3\x1b[D2e".bytes)
+  wait_for(terminal, edit screen, "131¢ goal 120¢ record 131¢ ★TWTFS★")
   terminal.add("q".bytes)
 
   // Read to the end, since it can't end while the terminal's buffer is full.
