@@ -15,3 +15,16 @@
    really decided it.
 5. No machine or bin is in two places at once, so nothing is sold twice.
 6. Every day can be won, and none is won by the line that it starts with.
+
+## Other rules that a player would notice
+- Changing a machine, a dial or a bin puts all the rubbish back in the cart.
+- A day is won only when its morning has run to the end. A later, worse run doesn't take that away.
+- Each day keeps its line and its step while the player looks at another.
+- A joined piece is as long as its longest part. In a bin, its wanted part counts toward the purity
+  and the rest counts against it.
+- Purity is by weight, and is shown rounded down. A bin that's exactly at the limit is paid.
+- A crusher drops nothing, and lets anything shorter than its setting through whole, even if it's
+  joined. Halved lengths round up.
+- A stray is a piece in a buyer's bin with anything in it that the buyer doesn't want, or a piece in
+  the tip with anything in it that one of the day's buyers does.
+- A dial goes round from its last notch to its first, and keeps its setting when the machine moves.
