@@ -45,7 +45,7 @@ bring the steel bin below it, and Enter to run it.
   for each material, whatever has been crushed. (src/morning.stet)
 - Every piece's trail starts with an item from the cart, and each move in it is the one that the
   machine on that pad gives for the piece as it was then. A machine treats two pieces alike if they
-  have the same length and the same weight of each material. (src/morning.stet, src/machine.stet)
+  have the same length, total weight and weight of each material. (src/morning.stet, src/machine.stet)
 - A buyer pays the stated price, rounded down, for the wanted material in a bin that meets the stated
   purity, and nothing for one that doesn't. (src/buyer.stet)
 - None of a day's machines is on two pads, and none of its buyers has two bins. (src/slots.stet)
