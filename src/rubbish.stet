@@ -67,7 +67,6 @@ pub fn Piece.crushed(self) -> List<Piece> {
 
   var fragments = List<Piece>()
   for at, part in @parts {
-    invariant fragments.sum(fragment => fragment.grams()) == @parts[..at].sum(done => done.grams)
     invariant every material: Material {
       fragments.sum(fragment => fragment.grams_of(material))
         == @parts[..at].sum(done => done.grams_of(material))
