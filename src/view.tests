@@ -212,3 +212,15 @@ test "a bin that holds too much to show says so" {
   screen = screen_after("pp4{right}x{right}x{down}{right}e")
   expect screen.contains("│…") and screen.contains("more kinds")
 }
+
+test "reaching the goal but not the record earns a tick" {
+  screen = screen_after("nnn{right}3++{right}4{right}2-{down}1{left}2{left}3e")
+  expect screen.contains("64¢ wins the day.") and screen.contains("MTW✓FSS")
+}
+
+test "a stray that leaves its bin pure enough is shown as harmless" {
+  sunday_solution = "p4-{right}3-{right}6+{right}5---{right}1{down}1{left}3{left}2"
+  screen = screen_after("{sunday_solution}e{right}{right}{right}f")
+  expect screen.contains("3× crushed drink can in the plastic bin")
+  expect screen.contains("This hasn't spoiled the bin. It's 90% plastic")
+}
