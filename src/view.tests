@@ -138,10 +138,15 @@ test "the message gives the brief, then what's about to happen, and then the res
   expect screen_after("{monday_solution}e").contains("Nobody in the village has done better.")
 }
 
+// The two rows above the keys, as one line.
+fn message(screen: Str) -> Text {
+  screen.lines()[21..23].map(row => row.trim()).join(" ").trim()
+}
+
 test "every day's brief and cartload fit on the screen" {
   for index, day in week {
     screen = screen_after("n".repeat(index))
-    expect screen.lines()[21..23].map(line => line.trim()).join(" ").trim() == day.brief
+    expect message(screen) == day.brief
     expect day.delivery.all(item => screen.contains(item.name))
   }
 }
@@ -176,8 +181,6 @@ test "leaving an inquiry goes back to the present, with the cursor on the machin
 test "an inquiry starts with the cursor's bin, and goes round the others" {
   expect screen_after("ne{down}f").contains("Stray 1 of 5: 2× food tin in the paper bin")
   expect screen_after("ne{down}f{up}").contains("Stray 5 of 5")
-  expect screen_after("nef")
-    .contains("The bin is spoiled. It's 45% paper, and the buyer asks for 95%.")
   expect row_with(screen_after("nnnne{down}{down}{right}{right}f"), "Stray")
     .contains("pop bottle in the aluminium bin")
 }
@@ -218,9 +221,53 @@ test "reaching the goal but not the record earns a tick" {
   expect screen.contains("64¢ wins the day.") and screen.contains("MTW✓FSS")
 }
 
-test "a stray that leaves its bin pure enough is shown as harmless" {
-  sunday_solution = "p4-{right}3-{right}6+{right}5---{right}1{down}1{left}3{left}2"
-  screen = screen_after("{sunday_solution}e{right}{right}{right}f")
-  expect screen.contains("3× crushed drink can in the plastic bin")
-  expect screen.contains("This hasn't spoiled the bin. It's 90% plastic")
+// Sieve < 5 cm, Crusher ≥ 5 cm, Picker of aluminium, Sieve < 3 cm and Magnet ≥ 5%, over the bins
+// tip, tip, aluminium, glass, steel and plastic.
+const sunday_solution = "p4-{right}3-{right}6+{right}5---{right}1{down}1{left}3{left}2"
+
+// The purity that's drawn on a bin, between its two walls.
+fn drawn_purity(screen: Str, bin: Size) -> Text {
+  screen.lines()[11].split_text("│").list()[2 * bin + 1].trim()
+}
+
+test "a bin that ends pure enough says so below the longest trail, wherever that's rewound to" {
+  sentence =
+    "By the end of the morning this bin is pure enough: 90% plastic, and the buyer asks for 90%."
+  var player = Player.new()
+  landed = player.press("{sunday_solution}ef")
+  expect landed.contains("3× crushed drink can in the plastic bin")
+  expect landed.contains("step 8 ") and drawn_purity(landed, 5) == "0% < 90%"
+  for at, stop in ["A Sieve", "B Crusher", "C Picker", "D Sieve", "E Magnet", "▸In plastic bin"] {
+    expect landed.lines()[15 + at].trim().starts_with(stop)
+  }
+
+  expect message(landed) == sentence
+
+  rewound = player.press(left.repeat(5))
+  expect rewound.contains("step 3 ") and drawn_purity(rewound, 5) == "needs 90%"
+  expect message(rewound) == sentence
+  expect player.press(right.repeat(5)) == landed
+}
+
+test "a bin isn't spoiled before the morning is over" {
+  screen = screen_after("{sunday_solution}{" ".repeat(8)}f")
+  expect message(screen)
+    == "By step 8 this bin is not pure enough: 0% plastic, and the buyer asks for 90%."
+  expect not screen.contains("spoiled")
+}
+
+test "a bin that ends short of its purity is spoiled" {
+  expect message(screen_after("nef"))
+    == "By the end of the morning this bin is spoiled: 45% paper, and the buyer asks for 95%."
+}
+
+test "a bin is judged at the step where the inquiry began, and drawn at the step that's shown" {
+  screen = screen_after("n{" ".repeat(5)}f")
+  expect screen.contains("step 4 ") and drawn_purity(screen, 0) == "48% < 95%"
+  expect message(screen)
+    == "By step 5 this bin is not pure enough: 65% paper, and the buyer asks for 95%."
+}
+
+test "a stray in the tip has no purity to report" {
+  expect message(screen_after("ef")) == "A buyer wanted this, but nothing in the tip is paid for."
 }
