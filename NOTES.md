@@ -1,9 +1,7 @@
 # Notes
 
 ## Open questions about the spec
-- It doesn't say whether the player may move bins. Here she may, since a bin that's fixed under a
-  pad would give away which machine belongs there.
-- It doesn't ask for progress to be kept, so nothing is saved and every day is open from the start.
+None.
 
 ## Rules that must always hold
 1. No rubbish appears or vanishes. What's on the belts and in the bins weighs exactly what the cart
@@ -17,6 +15,7 @@
 6. Every day can be won, and none is won by the line that it starts with.
 
 ## Other rules that a player would notice
+- Nothing is saved, and every day is open from the start.
 - Changing a machine, a dial or a bin puts all the rubbish back in the cart.
 - A day is won only when its morning has run to the end. A later, worse run doesn't take that away.
 - Each day keeps its line and its step while the player looks at another.
