@@ -13,6 +13,9 @@ None.
    really decided it.
 5. No machine or bin is in two places at once, so nothing is sold twice.
 6. Every day can be won, and none is won by the line that it starts with.
+7. A purity that's shown while following a stray is true of the step at the top of the screen, or
+   else of the moment that its sentence names.
+8. A bin that's called spoiled earns nothing that morning.
 
 ## Other rules that a player would notice
 - Nothing is saved, and every day is open from the start.

@@ -271,3 +271,95 @@ test "a bin is judged at the step where the inquiry began, and drawn at the step
 test "a stray in the tip has no purity to report" {
   expect message(screen_after("ef")) == "A buyer wanted this, but nothing in the tip is paid for."
 }
+
+// A player starts from one of these lines, changes it a little, runs some or all of the morning,
+// and follows a stray. Few lines leave a stray in a bin that's paid, but Sunday's solution does.
+type Start = solved_sunday | day(u8)
+type Changes = List<u8> where it.size <= 6
+data Visit { start: Start, changes: Changes, stray: u8, rewinds: u8 }
+
+const change_keys = [left, right, up, down, "1", "2", "3", "4", "5", "6", "x", "+", "-"]
+
+// What she sees then. `began` is the morning as it stood when she pressed f.
+data Sighting { screen: Text, began: Morning, bin: Size }
+
+// Has one for each step at which there's a stray to follow, up to the end of the morning.
+fn sightings(visit: Visit) -> List<Sighting> {
+  var player = Player.new(), seen = List<Sighting>()
+  _ = player.press(match visit.start {
+    :solved_sunday => sunday_solution
+    :day(day) => "n".repeat(day % week.size)
+  })
+
+  for change in visit.changes { _ = player.press(change_keys[change % change_keys.size]) }
+  while not player.app.morning().is_over() {
+    _ = player.press(" ")
+    began = copy player.app.morning()
+    _ = player.press("f")
+    opened = player.app.inquiry else continue
+    screen =
+      player.press(down.repeat(visit.stray % opened.strays.size) + left.repeat(visit.rewinds % 6))
+    following = player.app.inquiry else panic("the arrows don't end an inquiry")
+    seen.push(Sighting { screen, began, bin: following.stray().bin })
+    _ = player.press("\r")
+  }
+
+  seen
+}
+
+// Works from the parts, and not by the buyer's own weighing. The tip and an empty bin have none.
+fn model_purity(morning: Morning, bin: Size) -> Int? {
+  buyer = try morning.line.buyer_at(bin)
+  parts = morning.pieces_at(:bin(bin)).flat_map(piece => piece.parts)
+  if parts.is_empty() { return none }
+  wanted = parts.filter(part => part.material == buyer.material)
+  wanted.sum(part => part.grams) * 100 / parts.sum(part => part.grams)
+}
+
+fn ended(morning: Morning) -> Morning {
+  var rest = morning
+  rest.finish()
+  rest
+}
+
+// The morning at the moment that the text names.
+fn moment_in(text: Str, morning: Morning) -> Morning {
+  if text.contains("the end of the morning") { return ended(morning) }
+  rest = text.cut_text("step ").1 else panic("no moment is named in: {text}")
+  morning.at_step(rest.cut(' ').0.to_int() else panic("can't read the step in: {text}"))
+}
+
+test "every purity in an inquiry is true of the step at the top, or of the moment that it names" (
+  visit: Visit,
+) {
+  for Sighting { screen, began, bin } in sightings(visit) {
+    shown = moment_in(screen.lines()[0], began)
+    for drawn in 0..began.line.belt.bin_count() {
+      figure = drawn_purity(screen, drawn).cut('%').0.to_int()
+      expect figure == model_purity(shown, drawn)
+    }
+
+    buyer = began.line.buyer_at(bin) else {
+      expect not message(screen).contains("%")
+      continue
+    }
+
+    sentence = message(screen)
+    named = moment_in(sentence, began)
+    purity = model_purity(named, bin) else panic("the stray is in the bin")
+    expect named.steps == began.steps
+    expect sentence.starts_with("By the end of the morning") == began.is_over()
+    expect sentence.contains("this bin is pure enough") == (purity >= buyer.purity)
+    expect sentence.ends_with(
+      ": {purity}% {buyer.material.name}, and the buyer asks for {buyer.purity}%."
+    )
+  }
+}
+
+test "a bin that's called spoiled earns nothing that morning" (visit: Visit) {
+  for Sighting { screen, began, bin } in sightings(visit) {
+    if not screen.contains("is spoiled") { continue }
+    buyer = began.line.buyer_at(bin) else panic("the tip can't be spoiled")
+    expect buyer.payment(ended(began).pieces_at(:bin(bin))) == 0
+  }
+}
