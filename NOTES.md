@@ -29,4 +29,7 @@ None.
   joined. Halved lengths round up.
 - A stray is a piece in a buyer's bin with anything in it that the buyer doesn't want, or a piece in
   the tip with anything in it that one of the day's buyers does.
+- The sentence below a stray's trail judges its bin as it stood when the player began following, and
+  says when that was. A bin that falls short is "spoiled" if the morning was over, and otherwise
+  "not pure enough".
 - A dial goes round from its last notch to its first, and keeps its setting when the machine moves.

@@ -55,5 +55,7 @@ bring the steel bin below it, and Enter to run it.
 - That the belts lead to the right places and every morning ends, against a plain model.
 - Gathering each bin's contents for its buyer, and adding up the day's earnings.
 - Finding the strays, and showing the right moment for each stop on a trail.
+- That each purity shown while following a stray is true of the step at the top of the screen, or of
+  the moment that its sentence names, and that a bin that's called spoiled earns nothing that morning.
 - That each day's record can be reached, and that its starting line misses the goal.
 - The screen and the keys. test/run.stet also plays two days on the built program.

@@ -20,7 +20,7 @@ pub fn is_stray(line: Line, bin: Size, piece: Piece) -> Bool {
   misplaced_grams(line, bin, piece) > 0
 }
 
-// Those that spoil a bin come first, and then the heaviest.
+// Those in a bin that isn't pure enough so far come first, and then the heaviest.
 pub fn strays(morning: Morning) -> List<Stray> {
   var found = List<Stray>()
   for load in morning.loads {
@@ -38,11 +38,11 @@ pub fn strays(morning: Morning) -> List<Stray> {
 
   found.sorted_by(stray => {
     grams = stray.count * misplaced_grams(morning.line, stray.bin, stray.load.now.piece)
-    (not is_spoiled(morning, stray.bin), -grams)
+    (not is_impure(morning, stray.bin), -grams)
   })
 }
 
-fn is_spoiled(morning: Morning, bin: Size) -> Bool {
+fn is_impure(morning: Morning, bin: Size) -> Bool {
   morning.line.buyer_at(bin) is some(buyer) and not buyer.accepts(morning.pieces_at(:bin(bin)))
 }
 

@@ -46,18 +46,25 @@ fn explain(line: Line, stop: Stop) -> (Text, Text) {
   }
 }
 
+// Judges the bin as it stood when the inquiry began. The station above may be drawn at an earlier
+// step, so this says when that was.
 fn harm(following: Inquiry) -> List<Run> {
   stray = following.stray()
-  line = following.morning.line
-  buyer = line.buyer_at(stray.bin)
+  morning = following.morning
+  buyer = morning.line.buyer_at(stray.bin)
     else return [run("A buyer wanted this, but nothing in the tip is paid for.")]
 
-  contents = following.morning.pieces_at(:bin(stray.bin))
+  contents = morning.pieces_at(:bin(stray.bin))
   purity = buyer.weigh(contents).purity() else panic("the stray is in the bin")
-  state = "It's {purity}% {buyer.material.name}, and the buyer asks for {buyer.purity}%."
-  if buyer.accepts(contents) {
-    [run("This hasn't spoiled the bin. {state}")]
+  moment = if morning.is_over() { "the end of the morning" } else { "step {morning.steps}" }
+  judgement = if buyer.accepts(contents) {
+    run("pure enough:")
+  } else if morning.is_over() {
+    run("spoiled:", bad)
   } else {
-    [run("The bin is spoiled.", bad), run(" {state}")]
+    run("not pure enough:")  // What has yet to land may still save it.
   }
+
+  state = "{purity}% {buyer.material.name}, and the buyer asks for {buyer.purity}%."
+  [run("By {moment} this bin is "), judgement, run(" {state}")]
 }
