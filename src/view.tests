@@ -256,6 +256,13 @@ test "a bin isn't spoiled before the morning is over" {
   expect not screen.contains("spoiled")
 }
 
+test "a bin can be pure enough one step before the morning is over" {
+  var player = Player.new()
+  expect message(player.press("{sunday_solution}ebf"))
+    == "By step 21 this bin is pure enough: 90% plastic, and the buyer asks for 90%."
+  expect message(player.press("\r f")).starts_with("By the end of the morning this bin is pure")
+}
+
 test "a bin that ends short of its purity is spoiled" {
   expect message(screen_after("nef"))
     == "By the end of the morning this bin is spoiled: 45% paper, and the buyer asks for 95%."

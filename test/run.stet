@@ -42,6 +42,9 @@ fn main() {
   // Sunday is the largest day.
   terminal.add("p4-\x1b[C3-\x1b[C6+\x1b[C5---\x1b[C1\x1b[B1\x1b[D3\x1b[D2e".bytes)
   wait_for(terminal, edit screen, "131¢ goal 120¢ record 131¢ ★TWTFS★")
+  terminal.add("f".bytes)
+  wait_for(terminal, edit screen, "By the end of the morning this bin is pure enough: 90% plastic")
+  wait_for(terminal, edit screen, "asks for 90%.")
   terminal.add("q".bytes)
 
   // Read to the end, since it can't end while the terminal's buffer is full.
