@@ -63,6 +63,98 @@ test "a machine does what its displayed rule says" (machine: Machine, piece: Pie
   expect machine.takes(piece) == follows_words(machine.rule(), piece)
 }
 
+// The same, from what's painted on the machine.
+fn follows_label(label: Str, piece: Piece) -> Bool {
+  rule = match label.words().list() {
+    ["<", n, unit] => "under {n} {unit}"
+    ["≥", n, "cm"] => "at least {n} cm"
+    [symbol, "≥", n] if n.ends_with("%") => "at least {n} {symbol_name(symbol)} by weight"
+    [symbol, "≥", n, "cm"] => "over half {symbol_name(symbol)} and at least {n} cm"
+    else => panic("can't read {label}")
+  }
+
+  follows_words("takes what is {rule}", piece)
+}
+
+fn symbol_name(symbol: Str) -> Text {
+  Material.all.first_where(material => material.symbol == symbol)?.name
+    else panic("{symbol} isn't a material")
+}
+
+test "a machine does what its label says" (machine: Machine, piece: Piece) {
+  expect machine.takes(piece) == follows_label(machine.label(), piece)
+}
+
+// Every machine that a player can have, in the order of its dial.
+const dials: List<List<Machine>> = [
+  [:magnet(5), :magnet(25), :magnet(50)],
+  [:sieve(3), :sieve(5), :sieve(10), :sieve(15), :sieve(25)],
+  [:blower(10), :blower(20), :blower(50), :blower(100), :blower(200)],
+  Material.all.map(material => Machine.picker(material)),
+  [:crusher(5), :crusher(15), :crusher(25)],
+]
+
+test "a dial visits each of its notches in turn, and no others" {
+  for dial in dials {
+    for at, machine in dial {
+      next = dial[(at + 1) % dial.size]
+      expect machine.turned(:up) == next and next.turned(:down) == machine
+    }
+  }
+}
+
+// Generated pieces seldom fall at a machine's limit. These lie on and beside every notch.
+fn gauges() -> List<Piece> {
+  var pieces = List<Piece>()
+  for grams in 1..=201 { pieces.push(lump(:paper, grams, 10)) }
+  for material in Material.all {
+    for length in 1..=26 { pieces.push(lump(material, 30, length)) }
+    filler: Material = if material == :muck { :paper } else { :muck }
+    for grams in [49, 50, 51, 249, 250, 251, 499, 500, 501] {
+      parts = lump(filler, 1000 - grams, 2).parts + lump(material, grams, 8).parts
+      pieces.push(Piece { name: "joint", parts })
+    }
+  }
+
+  pieces
+}
+
+test "at every notch, the label and the rule draw the line just where the machine does" {
+  pieces = gauges()
+  for machine in dials.flat_map(dial => dial) {
+    (label, rule) = (machine.label(), machine.rule())
+    action: Verdict = if rule.starts_with("crushes ") { :crushed } else { :dropped }
+    for piece in pieces {
+      expect machine.verdict(piece) == if follows_words(rule, piece) { action } else { :rides_on }
+      expect follows_label(label, piece) == follows_words(rule, piece)
+    }
+  }
+}
+
+fn is_true_of(finding: Str, piece: Piece) -> Bool {
+  grams = piece.parts.sum(part => part.grams)
+  match finding.words().list() {
+    ["is", name] => named_grams(piece, name) * 2 > grams
+    ["isn't", name] => named_grams(piece, name) * 2 <= grams
+    [share, "steel"] => number(share) == named_grams(piece, "steel") * 100 / grams
+    ["too", "small", "to", "grab"] => follows_words("takes what is under 8 cm", piece)
+    ["not", ..] => not is_true_of(finding.trim_prefix("not "), piece)
+    else => follows_words("takes what is {finding}", piece)
+  }
+}
+
+test "at every notch, a finding is true of the piece, and is enough to settle the verdict" {
+  pieces = gauges()
+  for machine in dials.flat_map(dial => dial) {
+    var verdicts = Map<Text, Verdict>()
+    for piece in pieces {
+      (finding, verdict) = (machine.finding(piece), machine.verdict(piece))
+      expect is_true_of(finding, piece)
+      expect verdicts.get_or_insert(finding, verdict) == verdict
+    }
+  }
+}
+
 test "a label shows the same test as the rule" {
   machines = [Machine.magnet(25), :sieve(5), :blower(50), :picker(:plastic), :crusher(15)]
   expect machines.map(machine => machine.label())
