@@ -15,7 +15,7 @@ pub data Day {
   line: Line,
   delivery: List<Piece>,
   goal: Int,    // the coins that win the day
-  record: Int,  // the most that any line is known to earn
+  record: Int,  // the most that any line can earn
 }
 
 pub const week: List<Day> = [
