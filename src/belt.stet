@@ -12,8 +12,28 @@ pub type Place = pad(Size) | bin(Size)
 // `column` is the bin that the pad is drawn above.
 pub data Pad { column: Size, is_on_side_belt: Bool, chute: Place, onward: Place }
 
-// Rubbish comes in at pad 0, and every pad leads to later ones.
 pub type Belt { pub readonly pads: List<Pad> }
+  // Rubbish comes in at pad 0, and every pad leads to later ones or to bins.
+  claim @pads.size >= 1
+  claim every index, pad in @pads { leads_on(pad, index, @pads.size) }
+
+spec fn leads_on(pad: Pad, index: Int, pad_count: Int) -> Bool {
+  is_ahead(pad.chute, index, pad_count) and is_ahead(pad.onward, index, pad_count)
+}
+
+spec fn is_ahead(place: Place, index: Int, pad_count: Int) -> Bool {
+  match place {
+    :pad(pad) => index < pad < pad_count
+    :bin(bin) => bin <= pad_count
+  }
+}
+
+pub spec fn Belt.has(self, place: Place) -> Bool {
+  match place {
+    :pad(pad) => pad < @pads.size
+    :bin(bin) => bin < @bin_count()
+  }
+}
 
 // Takes the number of pads on the side belt below each pad of the main belt.
 pub fn Belt.new(side_pads: [Size]) -> Belt {
@@ -21,6 +41,11 @@ pub fn Belt.new(side_pads: [Size]) -> Belt {
 
   var pads = List<Pad>()
   for index, count in side_pads {
+    invariant pads.size >= index
+    invariant every at, pad in pads {
+      leads_on(pad, at, pads.size + min(side_pads.size - index, 1))
+    }
+
     first = pads.size
     last = first + count
     pads.push(Pad {
@@ -31,6 +56,9 @@ pub fn Belt.new(side_pads: [Size]) -> Belt {
     })
 
     for column in first..last {
+      invariant pads.size == column + 1
+      invariant every at, pad in pads { leads_on(pad, at, last + min(side_pads.size - index, 2)) }
+
       onward: Place = if column == last - 1 { :bin(last) } else { :pad(pads.size + 1) }
       pads.push(Pad { column, is_on_side_belt: true, chute: :bin(column), onward })
     }

@@ -17,7 +17,8 @@ pub type Morning {
   pub readonly steps: Size = 0,
   pub readonly loads: List<Load> = [],
 }
-  claim @delivered <= @delivery.size
+  claim @delivered == min(@steps, @delivery.size)
+  claim @steps <= @delivery.size + @line.belt.pads.size
 
   // What's on the belts and in the bins weighs what was delivered, and so does each material.
   claim total_grams(@loads) == @delivery[..@delivered].sum(item => item.grams())
@@ -27,6 +28,18 @@ pub type Morning {
 
   // Every piece came from the cart, and got where it is by the machines' tests alone.
   claim every load in @loads { has_true_trail(@line, @delivery, load) }
+
+  // Nothing falls off the belts, and nothing waits on them.
+  claim every load in @loads { @line.belt.has(load.now.place) and is_on_time(load, @steps) }
+
+// Item 0 reaches the first pad at step 1, and then gets at least one pad further at each step.
+spec fn is_on_time(load: Load, steps: Int) -> Bool {
+  arrival = load.item + 1 + load.past.size
+  match load.now.place {
+    :pad(pad) => arrival == steps and pad >= load.past.size
+    :bin(_) => arrival <= steps
+  }
+}
 
 spec fn total_grams(loads: [Load]) -> Int { loads.sum(load => load.now.piece.grams()) }
 
@@ -67,6 +80,9 @@ pub fn Morning.is_over(self) -> Bool {
 
 // Every piece on a pad goes through it, and then the cart tips its next item onto the first pad.
 pub fn Morning.step(edit self) {
+  claim @line == old @line and @delivery == old @delivery
+  claim if (old self).is_over() { self == old self } else { @steps == old @steps + 1 }
+
   if @is_over() { return }
 
   var moved = List<Load>()
@@ -77,6 +93,9 @@ pub fn Morning.step(edit self) {
     }
 
     invariant every next in moved { has_true_trail(@line, @delivery, next) }
+    invariant every next in moved {
+      @line.belt.has(next.now.place) and is_on_time(next, @steps + 1)
+    }
 
     moved.append(load.advanced(@line))
   }
@@ -92,7 +111,17 @@ pub fn Morning.step(edit self) {
 }
 
 pub fn Morning.finish(edit self) {
-  while not @is_over() { @step() }
+  // Every morning ends, and then the whole cartload is in the bins.
+  claim terminates
+  claim @is_over() and @line == old @line and @delivery == old @delivery
+  claim every load in @loads { load.now.place is :bin(bin) and bin < @line.belt.bin_count() }
+  claim total_grams(@loads) == @delivery.sum(item => item.grams())
+
+  while not @is_over() {
+    decreases @delivery.size + @line.belt.pads.size - @steps
+
+    @step()
+  }
 }
 
 // Nothing is random, so the way back to an earlier step is to run the morning again.
@@ -123,8 +152,11 @@ fn Load.advanced(self, line: Line) -> List<Load> {
   }
 
   claim every next in result {
-    next == self
-      or (next.item == @item and next.past == @past + [@now] and leads_to(line, @now, next.now))
+    if @now.place is :bin(_) {
+      next == self
+    } else {
+      next.item == @item and next.past == @past + [@now] and leads_to(line, @now, next.now)
+    }
   }
 
   :pad(index) = @now.place else return [self]
