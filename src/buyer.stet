@@ -21,10 +21,19 @@ pub fn Buyer.weigh(self, contents: [Piece]) -> Weighing {
 // This rounds down, so that a bin that just misses is never shown as pure enough.
 // An empty bin has no purity.
 pub fn Weighing.purity(self) -> Int? {
+  claim (result is none) == (@total == 0)
+  claim if result is some(percent) and 0 <= @wanted <= @total {
+    percent * @total <= @wanted * 100 < (percent + 1) * @total
+  }
+
   if @total == 0 { none } else { @wanted * 100 / @total }
 }
 
 pub fn Buyer.accepts(self, contents: [Piece]) -> Bool {
+  spec wanted = contents.sum(piece => piece.grams_of(@material))
+  spec total = contents.sum(piece => piece.grams())
+  claim result == (total > 0 and wanted * 100 >= total * @purity)
+
   @weigh(contents).purity() is some(purity) and purity >= @purity
 }
 

@@ -132,12 +132,38 @@ pub fn Morning.at_step(self, steps: Size) -> Morning {
 }
 
 pub fn Morning.pieces_at(self, place: Place) -> List<Piece> {
+  claim result.sum(piece => piece.grams()) == @grams_at(place)
+  claim every material: Material {
+    result.sum(piece => piece.grams_of(material)) == @material_at(place, material)
+  }
+
   @loads.filter(load => load.now.place == place).map(load => load.now.piece)
 }
 
+spec fn Morning.grams_at(self, place: Place) -> Int {
+  @loads.sum(load => if load.now.place == place { load.now.piece.grams() } else { 0 })
+}
+
+spec fn Morning.material_at(self, place: Place, material: Material) -> Int {
+  @loads.sum(load => if load.now.place == place { load.now.piece.grams_of(material) } else { 0 })
+}
+
+// What a bin's own contents earn.
+pub spec fn Morning.worth(self, bin: Int) -> Int {
+  index = Size.of(bin) else return 0
+  buyer = @line.buyer_at(index) else return 0
+  wanted = @material_at(:bin(index), buyer.material)
+  is_pure_enough = wanted * 100 >= @grams_at(:bin(index)) * buyer.purity
+  if is_pure_enough { wanted * buyer.coins_per_kg / 1000 } else { 0 }
+}
+
 pub fn Morning.earnings(self) -> Int {
+  claim result == range_list(0, @line.belt.bin_count()).sum(bin => @worth(bin))
+
   var coins = 0
   for bin in 0..@line.belt.bin_count() {
+    invariant coins == range_list(0, bin).sum(done => @worth(done))
+
     if @line.buyer_at(bin) is some(buyer) { coins += buyer.payment(@pieces_at(:bin(bin))) }
   }
 

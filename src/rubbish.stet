@@ -27,9 +27,16 @@ pub fn Piece.single(part: Part, form: Form = :whole) -> Piece {
   Piece { name: part.name, parts: [part], form }
 }
 
-pub fn Piece.grams(self) -> Int { @parts.sum(part => part.grams) }
+pub fn Piece.grams(self) -> Int {
+  // Every gram is of one material, and of no other.
+  claim result == Material.all.sum(material => @grams_of(material))
+
+  @parts.sum(part => part.grams)
+}
 
 pub fn Piece.grams_of(self, material: Material) -> Int {
+  claim result == @parts.filter(part => part.material == material).sum(part => part.grams)
+
   @parts.sum(part => part.grams_of(material))
 }
 
