@@ -35,6 +35,24 @@ pub spec fn Belt.has(self, place: Place) -> Bool {
   }
 }
 
+// The pads, and then the bins.
+pub spec fn Belt.places(self) -> [Place] {
+  List.filled_by(@pads.size, pad => Place.pad(pad))
+    + List.filled_by(@bin_count(), bin => Place.bin(bin))
+}
+
+pub proof fn counted_once(belt: Belt, here: Place, grams: Int) {
+  require belt.has(here)
+  claim belt.places().sum(place => if here == place { grams } else { 0 }) == grams
+
+  spec at = match here {
+    :pad(pad) => pad
+    :bin(bin) => belt.pads.size + bin
+  }
+
+  sum_differs_at(belt.places(), at, place => if here == place { grams } else { 0 }, _ => 0)
+}
+
 // Takes the number of pads on the side belt below each pad of the main belt.
 pub fn Belt.new(side_pads: [Size]) -> Belt {
   require not side_pads.is_empty()

@@ -1,5 +1,5 @@
 // Runs a morning's rubbish down a line, a step at a time, and keeps each piece's trail.
-import ./belt { Place }
+import ./belt { Place, counted_once }
 import ./line { Line }
 import ./rubbish { Material, Piece }
 
@@ -146,6 +146,28 @@ spec fn Morning.grams_at(self, place: Place) -> Int {
 
 spec fn Morning.material_at(self, place: Place, material: Material) -> Int {
   @loads.sum(load => if load.now.place == place { load.now.piece.grams_of(material) } else { 0 })
+}
+
+// Weigh each pad and each bin by itself, and together they hold all that was delivered.
+pub proof fn places_add_up(morning: Morning) {
+  claim morning.line.belt.places().sum(place => morning.grams_at(place))
+    == morning.delivery[..morning.delivered].sum(item => item.grams())
+
+  spec belt = morning.line.belt
+  prove every load in morning.loads {
+    belt.places().sum(place => if load.now.place == place { load.now.piece.grams() } else { 0 })
+      == load.now.piece.grams()
+  } by {
+    counted_once(belt, load.now.place, load.now.piece.grams())
+  }
+
+  sum_by_rows_or_columns(
+    morning.loads,
+    belt.places(),
+    (load, place) => if load.now.place == place { load.now.piece.grams() } else { 0 },
+    load => load.now.piece.grams(),
+    place => morning.grams_at(place),
+  )
 }
 
 // What a bin's own contents earn.
