@@ -14,6 +14,14 @@ pub type Line {
   pub readonly pads: Slots,
   pub readonly bins: Slots,
 }
+  // There's a slot for each pad and each bin, and it holds nothing that the day doesn't have.
+  claim @pads.held.size == @belt.pads.size and @bins.held.size == @belt.bin_count()
+  claim every held in @pads.held {
+    if held is some(machine) { machine < @machines.size }
+  }
+  claim every held in @bins.held {
+    if held is some(buyer) { buyer < @buyers.size }
+  }
 
 // The machines fill the pads in order, and any that are left over wait in the shed.
 pub fn Line.new(take belt: Belt, take machines: List<Machine>, bins: [Buyer?]) -> Line {
@@ -50,6 +58,11 @@ pub fn Line.choice_count(self, place: Place) -> Size {
 
 pub fn Line.put(edit self, place: Place, choice: Size) {
   require choice < @choice_count(place)
+  claim @belt == old @belt and @machines == old @machines and @buyers == old @buyers
+  claim match place {
+    :pad(pad) => @machine_at(pad) == @machines[choice] and @bins == old @bins
+    :bin(bin) => @buyer_at(bin) == @buyers[choice] and @pads == old @pads
+  }
 
   match place {
     :pad(pad) => @pads.put(pad, choice)
@@ -58,6 +71,12 @@ pub fn Line.put(edit self, place: Place, choice: Size) {
 }
 
 pub fn Line.clear(edit self, place: Place) {
+  claim @belt == old @belt and @machines == old @machines and @buyers == old @buyers
+  claim match place {
+    :pad(pad) => @machine_at(pad) is none and @bins == old @bins
+    :bin(bin) => @buyer_at(bin) is none and @pads == old @pads
+  }
+
   match place {
     :pad(pad) => @pads.clear(pad)
     :bin(bin) => @bins.clear(bin)

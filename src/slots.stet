@@ -17,12 +17,19 @@ pub fn Slots.find(self, thing: Size) -> Size? { @held.find(thing) }
 pub fn Slots.put(edit self, slot: Size, thing: Size) {
   require slot < @held.size
   claim @held.size == old @held.size and @held[slot] == thing
+  claim every other, was in old @held {
+    other == slot or @held[other] == if was == thing { (old @held)[slot] } else { was }
+  }
 
   if @find(thing) is some(other) { @held.swap(slot, other) } else { @held[slot] = thing }
 }
 
 pub fn Slots.clear(edit self, slot: Size) {
   require slot < @held.size
+  claim @held.size == old @held.size
+  claim every other, was in old @held {
+    @held[other] == if other == slot { none } else { was }
+  }
 
   @held[slot] = none
 }
