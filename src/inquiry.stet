@@ -1,7 +1,7 @@
 // Finds the pieces that reached the wrong bin, and follows one of them back up the line.
 import ./belt { Place }
 import ./line { Line }
-import ./morning { Load, Morning, Stop }
+import ./morning { Load, Morning, Stop, has_true_trail }
 import ./rubbish { Piece }
 
 // Stands for `count` pieces of one kind in one bin, which all came the same way.
@@ -17,11 +17,30 @@ pub fn misplaced_grams(line: Line, bin: Size, piece: Piece) -> Int {
 }
 
 pub fn is_stray(line: Line, bin: Size, piece: Piece) -> Bool {
+  claim result == match line.buyer_at(bin) {
+    some(buyer) => piece.parts.any(part => part.material != buyer.material)
+    none => piece.parts.any(part => line.buyers.any(buyer => buyer.material == part.material))
+  }
+
   misplaced_grams(line, bin, piece) > 0
+}
+
+spec fn has_strayed(line: Line, load: Load) -> Bool {
+  load.now.place is :bin(bin) and is_stray(line, bin, load.now.piece)
+}
+
+spec fn is_real(morning: Morning, stray: Stray) -> Bool {
+  morning.loads.has(stray.load)
+    and stray.load.now.place == :bin(stray.bin)
+    and has_strayed(morning.line, stray.load)
 }
 
 // Those in a bin that isn't pure enough so far come first, and then the heaviest.
 pub fn strays(morning: Morning) -> List<Stray> {
+  claim every stray in result { is_real(morning, stray) }
+  claim result.sum(stray => stray.count)
+    == morning.loads.count(load => has_strayed(morning.line, load))
+
   var found = List<Stray>()
   for load in morning.loads {
     :bin(bin) = load.now.place else continue
@@ -52,10 +71,15 @@ pub type Inquiry {
   pub readonly chosen: Size,
   pub readonly stop: Size,  // how far along the chosen stray's trail the player is looking
 }
+  claim every stray in @strays { is_real(@morning, stray) }
+  claim @chosen < @strays.size and @stop <= @strays[@chosen].load.past.size
 
 // Starts where a stray landed, in the bin at `near` if that has one. It's none if nothing has
 // strayed.
 pub fn Inquiry.open(morning: Morning, near: Place) -> Inquiry? {
+  claim (result is not none) == morning.loads.any(load => has_strayed(morning.line, load))
+  claim if result is some(opened) { opened.morning == morning }
+
   found = strays(morning)
   if found.is_empty() { return none }
   chosen = found.find_where(stray => stray.load.now.place == near) else 0
@@ -68,7 +92,7 @@ pub fn Inquiry.trail(self) -> List<Stop> { @stray().load.past + [@stray().load.n
 
 pub fn Inquiry.change_stray(edit self, offset: Int) {
   @chosen = (@chosen + offset).floor_mod(@strays.size)
-  @stop = @stray().load.past.size
+  @stop = @strays[@chosen].load.past.size
 }
 
 pub fn Inquiry.rewind(edit self) {
@@ -81,6 +105,9 @@ pub fn Inquiry.advance(edit self) {
 
 // The stray as it was at this stop. Before a crusher, that's the item that it was part of.
 pub fn Inquiry.followed(self) -> Load {
+  claim has_true_trail(@morning.line, @morning.delivery, result) and result.past.size == @stop
+  claim (result.past + [result.now]).is_prefix_of(@stray().load.past + [@stray().load.now])
+
   trail = @trail()
   Load { item: @stray().load.item, past: copy trail[..@stop], now: trail[@stop] }
 }

@@ -47,7 +47,7 @@ spec fn material_grams(loads: [Load], material: Material) -> Int {
   loads.sum(load => load.now.piece.grams_of(material))
 }
 
-spec fn has_true_trail(line: Line, delivery: [Piece], load: Load) -> Bool {
+pub spec fn has_true_trail(line: Line, delivery: [Piece], load: Load) -> Bool {
   load.item < delivery.size
     and stop_at(load, 0).place == :pad(0)
     and stop_at(load, 0).piece == delivery[load.item]
@@ -126,6 +126,9 @@ pub fn Morning.finish(edit self) {
 
 // Nothing is random, so the way back to an earlier step is to run the morning again.
 pub fn Morning.at_step(self, steps: Size) -> Morning {
+  claim result.line == @line and result.delivery == @delivery
+  claim result.steps == steps or (result.steps < steps and result.is_over())
+
   var again = Morning.new(@line, @delivery)
   for _ in 0..steps { again.step() }
   again
