@@ -33,6 +33,7 @@ pub fn Buyer.accepts(self, contents: [Piece]) -> Bool {
   spec wanted = contents.sum(piece => piece.grams_of(@material))
   spec total = contents.sum(piece => piece.grams())
   claim result == (total > 0 and wanted * 100 >= total * @purity)
+  claim 0 <= wanted <= total
 
   @weigh(contents).purity() is some(purity) and purity >= @purity
 }

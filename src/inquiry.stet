@@ -114,3 +114,21 @@ pub fn Inquiry.followed(self) -> Load {
 
 // The whole station at that moment. Item 0 reaches the first pad at step 1, and nothing ever waits.
 pub fn Inquiry.scene(self) -> Morning { @morning.at_step(@stray().load.item + 1 + @stop) }
+
+pub type Standing = pure_enough | not_pure_enough | spoiled
+
+// How the stray's bin stood when the inquiry began. The tip isn't judged.
+pub fn Inquiry.standing(self) -> Standing? {
+  // A spoiled bin earns nothing, and no step changes a morning that's over.
+  claim if result == :spoiled { @morning.is_over() and @morning.worth(@stray().bin) == 0 }
+
+  bin = @stray().bin
+  buyer = try @morning.line.buyer_at(bin)
+  if buyer.accepts(@morning.pieces_at(:bin(bin))) {
+    :pure_enough
+  } else if @morning.is_over() {
+    :spoiled
+  } else {
+    :not_pure_enough  // What has yet to land may still save it.
+  }
+}

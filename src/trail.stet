@@ -57,12 +57,10 @@ fn harm(following: Inquiry) -> List<Run> {
   contents = morning.pieces_at(:bin(stray.bin))
   purity = buyer.weigh(contents).purity() else panic("the stray is in the bin")
   moment = if morning.is_over() { "the end of the morning" } else { "step {morning.steps}" }
-  judgement = if buyer.accepts(contents) {
-    run("pure enough:")
-  } else if morning.is_over() {
-    run("spoiled:", bad)
-  } else {
-    run("not pure enough:")  // What has yet to land may still save it.
+  judgement = match following.standing() else panic("the bin has a buyer") {
+    :pure_enough => run("pure enough:")
+    :not_pure_enough => run("not pure enough:")
+    :spoiled => run("spoiled:", bad)
   }
 
   state = "{purity}% {buyer.material.name}, and the buyer asks for {buyer.purity}%."
