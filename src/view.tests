@@ -1,34 +1,4 @@
-// A Session runs the view with no terminal.
-
-const up = "\x1b[A"
-const down = "\x1b[B"
-const right = "\x1b[C"
-const left = "\x1b[D"
-
-type Player { app: App, session: ui.Session }
-
-// Starts on Monday, past the opening page.
-fn Player.new(size: (Int, Int) = (80, 24)) -> Player {
-  var player = Player { app: App.new(), session: ui.Session.new(size) }
-  _ = player.press("\r")
-  player
-}
-
-fn Player.look(edit self) -> Frame {
-  edit app = @app
-  @session.render((edit provider) => with ui.View = edit provider { show(edit app) })
-}
-
-// Returns the text on the screen once these keys are typed.
-fn Player.press(edit self, keys: Str) -> Text {
-  @session.send_keys(keys, uses_alt: false)
-  @look().text()
-}
-
-fn screen_after(keys: Str) -> Text {
-  var player = Player.new()
-  player.press(keys)
-}
+import ./playing { Player, down, left, message, right, screen_after, sunday_solution, up }
 
 test "the machines show their tests, and the bins the purity that they need" {
   screen = screen_after("")
@@ -138,11 +108,6 @@ test "the message gives the brief, then what's about to happen, and then the res
   expect screen_after("{monday_solution}e").contains("Nobody in the village has done better.")
 }
 
-// The two rows above the keys, as one line.
-fn message(screen: Str) -> Text {
-  screen.lines()[21..23].map(row => row.trim()).join(" ").trim()
-}
-
 test "every day's brief and cartload fit on the screen" {
   for index, day in week {
     screen = screen_after("n".repeat(index))
@@ -220,10 +185,6 @@ test "reaching the goal but not the record earns a tick" {
   screen = screen_after("nnn{right}3++{right}4{right}2-{down}1{left}2{left}3e")
   expect screen.contains("64¢ wins the day.") and screen.contains("MTW✓FSS")
 }
-
-// Sieve < 5 cm, Crusher ≥ 5 cm, Picker of aluminium, Sieve < 3 cm and Magnet ≥ 5%, over the bins
-// tip, tip, aluminium, glass, steel and plastic.
-const sunday_solution = "p4-{right}3-{right}6+{right}5---{right}1{down}1{left}3{left}2"
 
 // The purity that's drawn on a bin, between its two walls.
 fn drawn_purity(screen: Str, bin: Size) -> Text {
