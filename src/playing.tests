@@ -1,7 +1,10 @@
 // Plays the game for the tests of the screen. A Session runs the view with no terminal.
+import random
 import extra/term_ui as ui
-import extra/tui { Frame }
+import extra/tui { Frame, Run }
 import ./app { App }
+import ./belt { Place }
+import ./days { week }
 import ./view { show }
 
 pub const up = "\x1b[A"
@@ -42,3 +45,60 @@ pub fn message(screen: Str) -> Text {
 // Sieve < 5 cm, Crusher ≥ 5 cm, Picker of aluminium, Sieve < 3 cm and Magnet ≥ 5%, over the bins
 // tip, tip, aluminium, glass, steel and plastic.
 pub const sunday_solution = "p4-{right}3-{right}6+{right}5---{right}1{down}1{left}3{left}2"
+
+// Takes the cursor along the floor, and up from there to a pad.
+pub fn Player.go_to(edit self, place: Place) {
+  column = match place {
+    :pad(pad) => @app.morning().line.belt.pads[pad].column
+    :bin(bin) => bin
+  }
+
+  for _ in 0..2 { @app.move_cursor(:down) }
+  while @app.cursor is :bin(at) and at != column {
+    @app.move_cursor(if at < column { :right } else { :left })
+  }
+
+  while @app.cursor != place { @app.move_cursor(:up) }
+}
+
+// A player who has set out a day's machines, dials and bins at random. Each day is tried.
+pub fn Player.with_any_line(seed: u64) -> Player {
+  day = each(0..week.size)
+  var player = Player.new(), rng = random.new(seed)
+  player.app.change_day(day)
+  line = week[day].line
+  for pad in 0..line.belt.pads.size {
+    player.go_to(:pad(pad))
+    player.app.put(rng.below(line.machines.size))
+    for _ in 0..rng.below(6) { player.app.turn_dial(:up) }
+    if rng.below(8) == 0 { player.app.clear() }
+  }
+
+  for bin in 0..line.belt.bin_count() {
+    player.go_to(:bin(bin))
+    if rng.below(2) == 0 { player.app.put(rng.below(line.buyers.size)) }
+  }
+
+  player
+}
+
+// What she sees, with a Run for each cell.
+pub data Screen { cells: List<List<Run>> }
+
+pub fn Player.screen(edit self) -> Screen {
+  cells = @look().runs().map(runs => {
+    var row = runs.flat_map(run => run.text.char_list().map(char => Run { ..run, text: "{char}" }))
+    row.grow_to(80, Run { text: " " })
+    row
+  })
+
+  Screen { cells }
+}
+
+// The words in these columns, with one space between them.
+pub fn Screen.words(self, row: Int, from: Int = 0, to: Int = 80) -> Text {
+  @cells[row][from..to].map(cell => cell.text).join("").words().list().join(" ")
+}
+
+// What the pads are called, in the order that rubbish could meet them.
+pub const letters = ["A", "B", "C", "D", "E"]

@@ -1,0 +1,165 @@
+// Reads the station off the screen, and checks it against the morning's pieces, part by part. It
+// finds things by their outlines, and uses none of the drawing's or the buyers' arithmetic.
+import ./playing { Player, Screen, letters, sunday_solution }
+import ./rubbish { Part, Piece }
+
+// Returns the top left corner of the pad that has this one's letter.
+fn find_pad(screen: Screen, pad: Size) -> (Int, Int) {
+  for row, cells in screen.cells {
+    for column in 0..cells.size - 1 {
+      if cells[column].text == "╭" and cells[column + 1].text == letters[pad] {
+        return (column, row)
+      }
+    }
+  }
+
+  panic("pad {letters[pad]} isn't drawn")
+}
+
+// Returns the column of each bin's left wall.
+fn find_bins(screen: Screen) -> List<Int> {
+  List.filled_by(80, column => Int(column)).filter(column => screen.cells[13][column].text == "╰")
+}
+
+fn writing(screen: Screen, row: Int, from: Int, to: Int) -> Text {
+  screen.words(row, from, to).replace("─", "")
+}
+
+fn lying_at(morning: Morning, place: Place) -> List<Piece> {
+  morning.loads.filter_map(load => if load.now.place == place { load.now.piece } else { none })
+}
+
+fn parts_of(pieces: [Piece]) -> List<Part> { pieces.flat_map(piece => piece.parts) }
+
+fn weight(parts: [Part]) -> Int { parts.sum(part => part.grams) }
+
+// Returns the weight on the pad.
+fn check_pad(screen: Screen, morning: Morning, pad: Size) -> Int {
+  (left, top) = find_pad(screen, pad)
+  machine = morning.line.machine_at(pad)
+  expect writing(screen, top, left + 3, left + 10) == (machine?.title() else "empty")
+  expect writing(screen, top + 2, left + 1, left + 10) == (machine?.label() else "")
+
+  riding = lying_at(morning, :pad(pad))
+  expect screen.words(top + 1, left + 1, left + 10)
+    == riding.map(piece => piece.parts.map(part => part.material.symbol).join("+")).join(" ")
+  weight(parts_of(riding))
+}
+
+// Returns the weight and the payment that the bin shows.
+fn check_bin(screen: Screen, morning: Morning, bin: Size, wall: Int) -> (Int, Int) {
+  [purity, scales, name] = [11, 12, 13].map(row => writing(screen, row, wall + 1, wall + 12))
+    else panic("there are three rows")
+  parts = parts_of(lying_at(morning, :bin(bin)))
+  total = weight(parts)
+  buyer = morning.line.buyer_at(bin) else {
+    expect purity == "" and scales == "{total.with_commas()} g" and name == "Tip"
+    return (total, 0)
+  }
+
+  wanted = weight(parts.filter(part => part.material == buyer.material))
+  is_paid = wanted * 100 >= total * buyer.purity
+  coins = if is_paid { wanted * buyer.coins_per_kg / 1000 } else { 0 }
+  expect name.lower_ascii() == "{buyer.material.symbol} {buyer.material.name}"
+  expect scales.replace(" ", "") == "{total.with_commas()}g{coins}¢"
+  expect purity
+    == if total == 0 {
+      "needs {buyer.purity}%"
+    } else {
+      "{wanted * 100 / total}% {if is_paid { "≥" } else { "<" }} {buyer.purity}%"
+    }
+
+  expect (screen.cells[11][wall + 6].style.color == :red) == not is_paid
+  (total, coins)
+}
+
+// A heap has a symbol for each piece, or else an ellipsis and then those that landed last.
+fn check_heap(screen: Screen, morning: Morning, bin: Size, wall: Int) {
+  var heap = List<Run>(), row = 10
+  while screen.cells[row][wall].text == "│" {
+    heap.append(screen.cells[row][wall + 1..wall + 12].filter(cell => cell.text != " "))
+    row -= 1
+  }
+
+  pieces = lying_at(morning, :bin(bin))
+  expect heap.size == min(pieces.size, 11 * (10 - row))
+  if heap.size < pieces.size { expect heap.remove(0).text == "…" }
+  for at, piece in pieces.last_items(heap.size) {
+    Run { text, style, .. } = heap[at]
+    expect text == piece.parts[0].material.symbol
+    if style.reverse { continue }  // It's being followed.
+    expect style.underline == (piece.parts.size > 1)
+    expect (style.color == :red) == inquiry.is_stray(morning.line, bin, piece)
+  }
+}
+
+fn check_station(screen: Screen, morning: Morning) {
+  var on_belts = 0, in_bins = 0, earned = 0
+  for pad in 0..morning.line.belt.pads.size { on_belts += check_pad(screen, morning, pad) }
+  walls = find_bins(screen)
+  expect walls.size == morning.line.belt.pads.size + 1
+  for bin, wall in walls {
+    check_heap(screen, morning, bin, wall)
+    (grams, coins) = check_bin(screen, morning, bin, wall)
+    in_bins += grams
+    earned += coins
+  }
+
+  expect screen.words(0).contains(" step {morning.steps} {earned}¢ goal ")
+
+  tipped = morning.delivery.first_items(morning.steps)
+  waiting = morning.delivery[tipped.size..].map(item => item.parts[0].material.symbol).join("")
+  delivered = weight(parts_of(tipped))
+  expect delivered == on_belts + in_bins
+  expect screen.words(1)
+    == "Cart {if waiting.is_empty() { "empty" } else { waiting[..] }} "
+      + "delivered {delivered.with_commas()} g = "
+      + "belts {on_belts.with_commas()} g + bins {in_bins.with_commas()} g"
+}
+
+fn check_morning(take player: Player) {
+  loop {
+    screen = player.screen()
+    check_station(screen, player.app.morning())
+    if player.app.morning().is_over() { return }
+    player.app.step()
+  }
+}
+
+test "at every step, each pad and bin shows what's there, and the totals add up" (seed: u64) {
+  check_morning(Player.with_any_line(seed))
+}
+
+test "the same holds of a line with four paid bins, one of them only just" {
+  var player = Player.new()
+  _ = player.press(sunday_solution)
+  check_morning(player)
+}
+
+// Follows a drawn belt from this cell, and returns the pad or the bin where it stops.
+fn belt_end(screen: Screen, start: (Int, Int)) -> Place? {
+  var column = start.0, row = start.1
+  while screen.cells[row][column].text == "═" { column += 1 }
+  if screen.cells[row][column].text == "╡" {
+    return :pad(try letters.find(screen.cells[row - 1][column + 1].text))
+  }
+
+  while screen.cells[row][column].text is "╗" | "║" { row += 1 }
+  if screen.cells[row][column - 5].text == "╭" {
+    return :pad(try letters.find(screen.cells[row][column - 4].text))
+  }
+
+  if screen.cells[row][column - 6].text != "│" { return none }
+  :bin(try find_bins(screen).find(column - 6))
+}
+
+test "the belts that are drawn lead where the rubbish goes" {
+  var player = Player.with_any_line(0)
+  screen = player.screen()
+  expect belt_end(screen, (0, 3)) == :pad(0)
+  for index, pad in player.app.morning().line.belt.pads {
+    (left, top) = find_pad(screen, index)
+    expect belt_end(screen, (left + 5, top + 3)) == pad.chute
+    expect belt_end(screen, (left + 11, top + 1)) == pad.onward
+  }
+}
