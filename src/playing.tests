@@ -5,6 +5,7 @@ import extra/tui { Frame, Run }
 import ./app { App }
 import ./belt { Place }
 import ./days { week }
+import ./rubbish { Piece }
 import ./view { show }
 
 pub const up = "\x1b[A"
@@ -98,6 +99,17 @@ pub fn Player.screen(edit self) -> Screen {
 // The words in these columns, with one space between them.
 pub fn Screen.words(self, row: Int, from: Int = 0, to: Int = 80) -> Text {
   @cells[row][from..to].map(cell => cell.text).join("").words().list().join(" ")
+}
+
+pub fn Screen.heading(self, row: Int) -> Text { @words(row).replace("─", "").trim() }
+
+// How a list or a trail should describe a piece, worked out from its parts.
+pub fn description(piece: Piece) -> Text {
+  grams = piece.parts.sum(part => part.grams)
+  length = piece.parts.map(part => part.length).max() else panic("a piece has a part")
+  symbols = piece.parts.map(part => part.material.symbol).join("+")
+  shares = piece.parts[1..].map(part => " {part.grams * 100 / grams}%{part.material.symbol}")
+  "{symbols} {piece.title()}{shares.join("")} {length} cm {grams} g"
 }
 
 // What the pads are called, in the order that rubbish could meet them.
