@@ -1,6 +1,6 @@
 // Reads the station off the screen, and checks it against the morning's pieces, part by part. It
 // finds things by their outlines, and uses none of the drawing's or the buyers' arithmetic.
-import ./playing { Player, Screen, letters, sunday_solution }
+import ./playing { Player, Screen, down, letters, sunday_solution }
 import ./rubbish { Part, Piece }
 
 // Returns the top left corner of the pad that has this one's letter.
@@ -162,4 +162,55 @@ test "the belts that are drawn lead where the rubbish goes" {
     expect belt_end(screen, (left + 5, top + 3)) == pad.chute
     expect belt_end(screen, (left + 11, top + 1)) == pad.onward
   }
+}
+
+// The symbols that are picked out, on this pad or in this bin.
+fn picked_out(screen: Screen, place: Place) -> Text {
+  (left, top, end) = match place {
+    :pad(pad) => {
+      (column, row) = find_pad(screen, pad)
+      (column, row + 1, row + 2)
+    }
+    :bin(bin) => {
+      wall = find_bins(screen)[bin]
+      (wall + 1, if screen.cells[9][wall].text == "│" { 7 } else { 10 }, 11)
+    }
+  }
+
+  cells = screen.cells[top..end].flat_map(row => copy row[left..left + 11])
+  cells.filter(cell => cell.style.reverse).map(cell => cell.text).join("")
+}
+
+// Follows each stray back to the cart.
+fn check_rewinding(take player: Player) {
+  var history: List<Morning> = [player.app.morning()]
+  while not player.app.morning().is_over() {
+    player.app.step()
+    history.push(player.app.morning())
+  }
+
+  _ = player.press("f")
+  stray_count = player.app.inquiry?.strays.size else 0
+  for _ in 0..stray_count {
+    load = copy (player.app.inquiry else panic("the arrows don't end an inquiry")).stray().load
+    for at, now in reverse load.past + [load.now] {
+      was = Load { item: load.item, past: copy load.past[..at], now }
+      then = history.first_where(morning => morning.loads.has(was)) else panic("it was never there")
+      screen = player.screen()
+      check_station(screen, then)
+
+      symbols = now.piece.parts.map(part => part.material.symbol)
+      expect picked_out(screen, now.place)
+        == if now.place is :pad(_) { symbols.join("+") } else { "{symbols[0]}" }
+      _ = player.press(playing.left)
+    }
+
+    _ = player.press(down)
+  }
+}
+
+test "rewinding shows the station as it was when the stray got there, and picks it out" (
+  seed: u64,
+) {
+  check_rewinding(Player.with_any_line(seed))
 }
