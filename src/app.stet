@@ -39,6 +39,15 @@ pub fn App.change_day(edit self, offset: Int) {
 
 // One beat of a belt that's running.
 pub fn App.tick(edit self) {
+  // Only a finished morning counts, and a worse one takes nothing away.
+  claim @best.size == old @best.size
+  claim every day, was in old @best {
+    @best[day]
+      == if day == @day and @morning().is_over() { max(was, @morning().earnings()) } else { was }
+  }
+
+  claim if @morning().is_over() { not @is_running }
+
   @mornings[@day].step()
   if @morning().is_over() {
     @is_running = false
@@ -56,7 +65,14 @@ pub fn App.step_back(edit self) {
 }
 
 pub fn App.skip_to_end(edit self) {
-  while not @morning().is_over() { @step() }
+  claim terminates
+  claim @morning().is_over()
+
+  while not @morning().is_over() {
+    decreases @morning().most_steps_left()
+
+    @step()
+  }
 }
 
 pub fn App.rewind_to(edit self, steps: Size) {

@@ -110,6 +110,8 @@ pub fn Morning.step(edit self) {
   @steps += 1
 }
 
+pub spec fn Morning.most_steps_left(self) -> Int { @delivery.size + @line.belt.pads.size - @steps }
+
 pub fn Morning.finish(edit self) {
   // Every morning ends, and then the whole cartload is in the bins.
   claim terminates
@@ -118,7 +120,7 @@ pub fn Morning.finish(edit self) {
   claim total_grams(@loads) == @delivery.sum(item => item.grams())
 
   while not @is_over() {
-    decreases @delivery.size + @line.belt.pads.size - @steps
+    decreases @most_steps_left()
 
     @step()
   }
