@@ -181,8 +181,11 @@ test "a bin that holds too much to show says so" {
   expect screen.contains("│…") and screen.contains("more kinds")
 }
 
+// Reaches Thursday's goal, but not its record.
+const thursday_win = "{right}3++{right}4{right}2-{down}1{left}2{left}3"
+
 test "reaching the goal but not the record earns a tick" {
-  screen = screen_after("nnn{right}3++{right}4{right}2-{down}1{left}2{left}3e")
+  screen = screen_after("nnn{thursday_win}e")
   expect screen.contains("64¢ wins the day.") and screen.contains("MTW✓FSS")
 }
 
@@ -329,5 +332,77 @@ test "a bin that's called spoiled earns nothing that morning" (visit: Visit) {
     if not screen.contains("is spoiled") { continue }
     buyer = began.line.buyer_at(bin) else panic("the tip can't be spoiled")
     expect buyer.payment(ended(began).pieces_at(:bin(bin))) == 0
+  }
+}
+
+type Action = step | back | to_end | to_start | next_day | previous_day | follow | change(u8)
+type Actions = List<Action> where it.size <= 40
+
+fn action_keys(action: Action) -> Text {
+  match action {
+    :step => " "
+    :back => "b"
+    :to_end => "e"
+    :to_start => "r"
+    :next_day => "n"
+    :previous_day => "p"
+    :follow => "f"
+    :change(key) => change_keys[key % change_keys.size]
+  }
+}
+
+fn expected_result(day: Size, earned: Int) -> Text {
+  (goal, record) = (week[day].goal, week[day].record)
+  if earned < goal {
+    "{earned}¢ is {goal - earned}¢ short of the goal. Press f to follow a stray piece backward."
+  } else if earned < record {
+    "{earned}¢ wins the day. Press n for another, or try for the record of {record}¢."
+  } else {
+    "{earned}¢! Nobody in the village has done better. Press n for another day."
+  }
+}
+
+// Three days start with winning lines that haven't been run, since chance seldom finds one.
+test "each day keeps its own line, step and best morning, whatever is pressed" (actions: Actions) {
+  var player = Player.new(), day = each(0..week.size)
+  _ = player.press("{sunday_solution}n{monday_solution}nnn{thursday_win}ppp" + "n".repeat(day))
+  var mornings = List<Morning>(), best = List.filled(week.size, 0)
+  for index, puzzle in week {
+    var visitor = copy player.app
+    visitor.change_day(index - day)
+    mornings.push(Morning.new(visitor.morning().line, puzzle.delivery))
+  }
+
+  for action in actions {
+    var screen = player.press(action_keys(action))
+    if player.app.inquiry is not none { screen = player.press("{left}{down}\r") }
+    line = player.app.morning().line
+    match action {
+      :step => mornings[day].step()
+      :back => mornings[day] = mornings[day].at_step(max(mornings[day].steps - 1, 0))
+      :to_end => mornings[day].finish()
+      :to_start => mornings[day] = mornings[day].at_step(0)
+      :next_day => day = (day + 1) % 7
+      :previous_day => day = (day + 6) % 7
+      :follow => {}
+      :change(_) => if line != mornings[day].line {
+        mornings[day] = Morning.new(line, week[day].delivery)
+      }
+    }
+
+    expect player.app.morning() == mornings[day]
+    if mornings[day].is_over() {
+      best[day] = max(best[day], mornings[day].earnings())
+      expect message(screen) == expected_result(day, mornings[day].earnings())
+    }
+
+    marks = List.filled_by(week.size, at => {
+      if best[at] < week[at].goal { return "{week[at].name[..1]}" }
+      if best[at] < week[at].record { "✓" } else { "★" }
+    })
+
+    header = screen.lines()[0].trim()
+    expect header.starts_with("{week[day].name}: {week[day].title} ")
+    expect header.ends_with(" goal {week[day].goal}¢ record {week[day].record}¢ {marks.join("")}")
   }
 }
