@@ -91,6 +91,16 @@ fn Part.crushed(self) -> List<Piece> {
     result.sum(fragment => fragment.grams_of(material)) == @grams_of(material)
   }
 
+  // What the help promises: three small shards, or else half the length, rounded up.
+  claim result.size == if @material == :glass and @grams >= 3 { 3 } else { 1 }
+  claim every fragment in result {
+    if @material == :glass {
+      fragment.form == :shard and fragment.length() == min(@length, 2)
+    } else {
+      fragment.form == :squashed and @length <= fragment.length() * 2 <= @length + 1
+    }
+  }
+
   if @material != :glass {
     return [Piece.single(Part { ..self, length: @length.ceil_div(2) }, :squashed)]
   }
