@@ -21,6 +21,10 @@ fn find_bins(screen: Screen) -> List<Int> {
   List.filled_by(80, column => Int(column)).filter(column => screen.cells[13][column].text == "╰")
 }
 
+fn mouth_row(screen: Screen, wall: Int) -> Int {
+  if screen.cells[9][wall].text == "│" { 7 } else { 10 }
+}
+
 fn writing(screen: Screen, row: Int, from: Int, to: Int) -> Text {
   screen.words(row, from, to).replace("─", "")
 }
@@ -173,12 +177,30 @@ fn picked_out(screen: Screen, place: Place) -> Text {
     }
     :bin(bin) => {
       wall = find_bins(screen)[bin]
-      (wall + 1, if screen.cells[9][wall].text == "│" { 7 } else { 10 }, 11)
+      (wall + 1, mouth_row(screen, wall), 11)
     }
   }
 
   cells = screen.cells[top..end].flat_map(row => copy row[left..left + 11])
   cells.filter(cell => cell.style.reverse).map(cell => cell.text).join("")
+}
+
+// The places that a lit belt leads into.
+fn lit_places(screen: Screen, belt: Belt) -> List<Place> {
+  var lit = List<Place>()
+  for pad in 0..belt.pads.size {
+    (left, top) = find_pad(screen, pad)
+    entrances = [screen.cells[top + 1][left - 1], screen.cells[top - 1][left + 5]]
+    if entrances.any(cell => cell.style.color == :yellow) { lit.push(:pad(pad)) }
+  }
+
+  for bin, wall in find_bins(screen) {
+    if screen.cells[mouth_row(screen, wall) - 1][wall + 6].style.color == :yellow {
+      lit.push(:bin(bin))
+    }
+  }
+
+  lit
 }
 
 // Follows each stray back to the cart.
@@ -198,6 +220,7 @@ fn check_rewinding(take player: Player) {
       then = history.first_where(morning => morning.loads.has(was)) else panic("it was never there")
       screen = player.screen()
       check_station(screen, then)
+      expect lit_places(screen, then.line.belt) == (was.past + [now]).map(stop => stop.place)
 
       symbols = now.piece.parts.map(part => part.material.symbol)
       expect picked_out(screen, now.place)

@@ -1,3 +1,4 @@
+import ./catalogue
 import ./days { week }
 
 fn finished(line: Line, day: Size) -> Morning {
@@ -31,6 +32,12 @@ test "a jar has strayed into the glass bin if its cap is still on" {
   line.clear(:pad(0))
   line.clear(:pad(1))
   expect strays(finished(line, 2)).any(stray => stray.bin == 3 and stray.load.now.piece.is_joined())
+}
+
+test "only a joined piece's wrong part is misplaced" {
+  line = week[2].line
+  expect [0, 1, 3].map(bin => misplaced_grams(line, bin, catalogue.jam_jar)) == [220, 200, 20]
+  expect misplaced_grams(line, 0, catalogue.binder) == 80
 }
 
 test "a shard rewinds through the crusher into the jar that it came from" {

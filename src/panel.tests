@@ -134,3 +134,25 @@ test "the longest forecasts and lists, with everything crushed into one bin, are
   check_forecasts(edit player)
   check_bin_panel(edit player, line.belt.pads.size)
 }
+
+test "earning exactly the goal wins the day, and a coin less doesn't" {
+  var morning = Morning.new(days.week[0].line, days.week[0].delivery)
+  morning.finish()
+  results = [(25, 26), (24, 25), (24, 24)].map(((goal, record)) => {
+    message(Day { ..days.week[0], goal, record }, morning)[0].text
+  })
+
+  expect results == [
+    "24¢ is 1¢ short of the goal.",
+    "24¢ wins the day.",
+    "24¢! Nobody in the village has done better.",
+  ]
+}
+
+test "the choices pick out what's at the cursor, and underline what's in the shed" {
+  var player = Player.new()
+  _ = player.press("p")
+  cells = player.screen().cells[14]
+  expect cells.filter(cell => cell.style == chosen).map(cell => cell.text).join("") == "Magnet"
+  expect cells.filter(cell => cell.style.underline).map(cell => cell.text).join("") == "Picker"
+}

@@ -406,3 +406,19 @@ test "each day keeps its own line, step and best morning, whatever is pressed" (
     expect header.ends_with(" goal {week[day].goal}¢ record {week[day].record}¢ {marks.join("")}")
   }
 }
+
+test "a running belt stops when the player steps, changes something or follows a stray" {
+  keys: Text = each(" ", "b", "e", "r", "2", "x", "+", "n", "f\r")
+  var player = Player.new()
+  _ = player.press("ebb\r")
+  expect player.app.is_running
+  screen = player.press(keys)
+  player.session.advance(beat * 2)
+  expect player.press("") == screen and not player.app.is_running
+}
+
+test "the header picks out today" {
+  var player = Player.new()
+  _ = player.press("nn")
+  expect player.screen().cells[0].filter(cell => cell.style.reverse).map(cell => cell.text) == ["W"]
+}
