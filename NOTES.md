@@ -16,6 +16,10 @@ None.
 7. A purity that's shown while following a stray is true of the step at the top of the screen, or
    else of the moment that its sentence names.
 8. A bin that's called spoiled earns nothing that morning.
+9. Every morning ends, with the whole cartload in the bins.
+10. The day's earnings are the sum of what each bin's own contents earn.
+11. Some line earns each day's record, and no line earns more.
+12. Each weight, purity, price, payment and pad's letter on the screen is the real one.
 
 ## Other rules that a player would notice
 - Nothing is saved, and every day is open from the start.

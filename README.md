@@ -41,21 +41,48 @@ For a first win, press Enter to leave the help, `e` to see last night's line fal
 bring the steel bin below it, and Enter to run it.
 
 ## What's proved
+The proofs are about the game's state, and stop short of the screen. None of them rules out a panic.
+
 - At every step, the pieces that have left the cart weigh exactly what was delivered, in total and
-  for each material, whatever has been crushed. (src/morning.stet)
+  for each material, whatever has been crushed. Each is on a pad or in a bin of that day's line, and
+  those places, weighed one by one, add up to the same total. (src/morning.stet)
+- Every morning ends, with the whole cartload in the bins. It takes at most one step for each item
+  and one for each pad, and skipping to the end can't hang. (src/belt.stet, src/morning.stet,
+  src/app.stet)
 - Every piece's trail starts with an item from the cart, and each move in it is the one that the
   machine on that pad gives for the piece as it was then. A machine treats two pieces alike if they
   have the same length, total weight and weight of each material. (src/morning.stet, src/machine.stet)
+- Crushing leaves nothing joined. A glass part of 3 g or more becomes three shards of at most 2 cm,
+  and a part of anything else is squashed to half its length, rounded up. (src/rubbish.stet)
 - A buyer pays the stated price, rounded down, for the wanted material in a bin that meets the stated
-  purity, and nothing for one that doesn't. (src/buyer.stet)
-- None of a day's machines is on two pads, and none of its buyers has two bins. (src/slots.stet)
+  purity, and nothing for one that doesn't. The day's earnings are the sum of what each bin's own
+  contents earn in that way, and the tip earns nothing. (src/buyer.stet, src/morning.stet)
+- A step changes a day's best earnings only if that day's morning is over, and never lowers them.
+  (src/app.stet)
+- None of a day's machines is on two pads, and none of its buyers has two bins. Moving one, or taking
+  it off, leaves the day with the same machines, settings and buyers. (src/slots.stet, src/line.stet)
+- There's a stray to follow just when some piece has strayed. Each that's listed is a real stray in
+  the bin that's named, their counts add up to the number that strayed, and rewinding one keeps to
+  its own trail. (src/inquiry.stet)
+- A bin is judged spoiled only if the morning is over and the bin earns nothing. (src/inquiry.stet)
 
 ## What's only tested
-- That a machine's test is the one that its label and its rule display.
-- That the belts lead to the right places and every morning ends, against a plain model.
-- Gathering each bin's contents for its buyer, and adding up the day's earnings.
-- Finding the strays, and showing the right moment for each stop on a trail.
+- That a machine's test is the one that its label and its rule display, and that the reason it gives
+  in a trail is true. Every notch of every dial is tried, with pieces on both sides of its limit.
+- That the belts lead to the right places, against a plain model.
+- That each day's record can be reached and can't be beaten, and that its starting line misses the
+  goal. A search covers every way to set out the day's machines, dials and bins, and skips only those
+  that have too little left to sell. It uses the game's machines and buyers, but moves whole piles at
+  once, and is checked against real mornings on generated lines. (src/days.tests)
+- How the strays are grouped and ordered, and showing the right moment for each stop on a trail.
 - That each purity shown while following a stray is true of the step at the top of the screen, or of
-  the moment that its sentence names, and that a bin that's called spoiled earns nothing that morning.
-- That each day's record can be reached, and that its starting line misses the goal.
-- The screen and the keys. test/run.stet also plays two days on the built program.
+  the moment that its sentence names, and that the sentence words its judgement rightly.
+- That the screen tells the truth. On random lines for every day, the tests read off the pads, belts,
+  heaps, weights, purities, payments, headings, lists, forecasts and trails, and compare them with the
+  line and its pieces. (src/board.tests, src/panel.tests, src/trail.tests)
+- The keys, the marks for days that are won, and that each day keeps its line and its step.
+  test/run.stet also plays two days on the built program.
+
+## What's checked as it runs
+- That a dial is on one of its notches when it's turned, and any index or sum that the compiler
+  hasn't shown to be in range.
