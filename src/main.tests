@@ -2,6 +2,8 @@
 import sockets { FakeSignals }
 import system { FakeEnv, FakeLog, FakeStdin, FakeStdout }
 import unix { FakeTerminal }
+import extra/tui { Frame, Pane }
+import ./playing { is_red, sunday_solution }
 
 with Env = FakeEnv.new(),
   Log = FakeLog.new(),
@@ -35,4 +37,24 @@ test "the terminal is put back after SIGTERM" {
 test "it says so if there's no terminal" {
   Terminal.attached = false
   expect main() == 1 and Log.lines.any(line => line.contains("can't use the terminal"))
+}
+
+// Types these keys all at once, and returns what the terminal then shows.
+fn terminal_after(keys: Str) -> Frame {
+  run_as_written()  // If a key were lost, the screen would rightly differ.
+  Stdin.after(1s, keys)
+  Stdin.after(1100ms, "q")  // This comes before a running belt's first beat.
+  expect main() == 0
+
+  leaves_the_screen = "\x1b[?1049l"
+  var pane = Pane.new(80, 24, 0)
+  _ = pane.push(Stdout.out.cut_bytes(leaves_the_screen).0)
+  pane.frame(0)
+}
+
+test "with 16 colours, the cans in Sunday's plastic bin are red, and the plastic isn't" {
+  Env.vars["TERM"] = "xterm"
+  heaps = terminal_after("\r{sunday_solution}e").runs()[7..11].flat_map(row => row)
+  red = heaps.filter(run => is_red(run.style.color)).map(run => run.text).join("")
+  expect red.count("▲") == 3 and red.count("●") == 0
 }

@@ -1,7 +1,7 @@
 // Plays the game for the tests of the screen. A Session runs the view with no terminal.
 import random
 import extra/term_ui as ui
-import extra/tui { Frame, Run }
+import extra/tui { Color, Frame, Run }
 import ./app { App }
 import ./belt { Place }
 import ./days { week }
@@ -102,6 +102,9 @@ pub fn Screen.words(self, row: Int, from: Int = 0, to: Int = 80) -> Text {
 }
 
 pub fn Screen.heading(self, row: Int) -> Text { @words(row).replace("─", "").trim() }
+
+// Colour 9 is bright red.
+pub fn is_red(color: Color) -> Bool { color is :red | :numbered(1) | :numbered(9) }
 
 // How a list or a trail should describe a piece, worked out from its parts.
 pub fn description(piece: Piece) -> Text {
