@@ -1,6 +1,7 @@
 // Reads the station off the screen, and checks it against the morning's pieces, part by part. It
 // finds things by their outlines, and uses none of the drawing's or the buyers' arithmetic.
-import ./playing { Player, Screen, down, letters, sunday_solution }
+import colors { ColorSupport }
+import ./playing { Player, Screen, down, is_red, letters, sunday_solution }
 import ./rubbish { Part, Piece }
 
 // Returns the top left corner of the pad that has this one's letter.
@@ -93,7 +94,7 @@ fn check_heap(screen: Screen, morning: Morning, bin: Size, wall: Int) {
     expect text == piece.parts[0].material.symbol
     if style.reverse { continue }  // It's being followed.
     expect style.underline == (piece.parts.size > 1)
-    expect (style.color == :red) == inquiry.is_stray(morning.line, bin, piece)
+    expect is_red(style.color) == inquiry.is_stray(morning.line, bin, piece)
   }
 }
 
@@ -138,6 +139,15 @@ test "the same holds of a line with four paid bins, one of them only just" {
   var player = Player.new()
   _ = player.press(sunday_solution)
   check_morning(player)
+}
+
+test "on any colour terminal, a heap's strays are red and the rest of it isn't" (seed: u64) {
+  var player = Player.with_any_line(seed)
+  player.app.skip_to_end()
+  for palette in [ColorSupport.ansi16, :ansi256, :true_color] {
+    screen = player.screen_in(palette)
+    for bin, wall in find_bins(screen) { check_heap(screen, player.app.morning(), bin, wall) }
+  }
 }
 
 // Follows a drawn belt from this cell, and returns the pad or the bin where it stops.

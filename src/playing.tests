@@ -1,7 +1,8 @@
 // Plays the game for the tests of the screen. A Session runs the view with no terminal.
+import colors { ColorSupport }
 import random
 import extra/term_ui as ui
-import extra/tui { Color, Frame, Run }
+import extra/tui { Color, Frame, Pane, Run }
 import ./app { App }
 import ./belt { Place }
 import ./days { week }
@@ -86,8 +87,17 @@ pub fn Player.with_any_line(seed: u64) -> Player {
 // What she sees, with a Run for each cell.
 pub data Screen { cells: List<List<Run>> }
 
-pub fn Player.screen(edit self) -> Screen {
-  cells = @look().runs().map(runs => {
+pub fn Player.screen(edit self) -> Screen { Screen.of(@look()) }
+
+// The same, on a terminal that shows each colour as the nearest that it has.
+pub fn Player.screen_in(edit self, palette: ColorSupport) -> Screen {
+  var pane = Pane.new(80, 24, 0)
+  _ = pane.push(@look().runs().map(row => tui.format_runs(row, palette)).join("\r\n"))
+  Screen.of(pane.frame(0))
+}
+
+fn Screen.of(frame: Frame) -> Screen {
+  cells = frame.runs().map(runs => {
     var row = runs.flat_map(run => run.text.char_list().map(char => Run { ..run, text: "{char}" }))
     row.grow_to(80, Run { text: " " })
     row
