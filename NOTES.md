@@ -20,6 +20,7 @@ None.
 10. The day's earnings are the sum of what each bin's own contents earn.
 11. Some line earns each day's record, and no line earns more.
 12. Each weight, purity, price, payment and pad's letter on the screen is the real one.
+13. In a heap, only strays are red, however few colours the terminal has.
 
 ## Other rules that a player would notice
 - Nothing is saved, and every day is open from the start.

@@ -12,11 +12,12 @@ pub const good = Style { color: :green, bold: true }
 pub const bad = Style { color: :red, bold: true }
 pub const chosen = Style { color: :yellow, bold: true }
 
+// Red is for strays, so none of these may come out red on a terminal that has only 16 colours.
 table material_color(material: Material) -> Color {
   :steel     => :numbered(75)
   :glass     => :numbered(42)
-  :paper     => :numbered(180)
-  :plastic   => :numbered(205)
+  :paper     => :numbered(144)
+  :plastic   => :numbered(206)
   :aluminium => :numbered(44)
   :muck      => :numbered(130)
 }
