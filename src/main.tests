@@ -58,3 +58,7 @@ test "with 16 colours, the cans in Sunday's plastic bin are red, and the plastic
   red = heaps.filter(run => is_red(run.style.color)).map(run => run.text).join("")
   expect red.count("▲") == 3 and red.count("●") == 0
 }
+
+test "Esc leaves an inquiry, and a key that comes right behind it still counts" {
+  expect terminal_after("\ref\x1bn").text().contains("Tuesday")
+}
