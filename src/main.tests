@@ -3,7 +3,7 @@ import sockets { FakeSignals }
 import system { FakeEnv, FakeLog, FakeStdin, FakeStdout }
 import unix { FakeTerminal }
 import extra/tui { Frame, Pane }
-import ./playing { is_red, sunday_solution }
+import ./playing { Player, down, is_red, left, right, sunday_solution, up }
 
 with Env = FakeEnv.new(),
   Log = FakeLog.new(),
@@ -61,4 +61,28 @@ test "with 16 colours, the cans in Sunday's plastic bin are red, and the plastic
 
 test "Esc leaves an inquiry, and a key that comes right behind it still counts" {
   expect terminal_after("\ref\x1bn").text().contains("Tuesday")
+}
+
+const letter_keys = "123456x+=-bernpf? \r\x7f"
+const long_keys = [up, down, left, right, "\x1b[3~"]
+
+// A terminal's reader has to tell these three kinds apart, so each is drawn as often as the others.
+type Press = escape | letter(u8) | long(u8)
+type Presses = List<Press> where it.size <= 20
+
+test "keys that arrive together do just what they'd do one at a time" (presses: Presses) {
+  var player = Player.new(), typed: Text = each("", "?", "ef")  // the line, the help or an inquiry
+  _ = player.press(typed)
+  for press in presses {
+    key: Text = match press {
+      :escape => "\x1b"
+      :letter(at) => "{Char(letter_keys[at % letter_keys.size])}"
+      :long(at) => long_keys[at % long_keys.size]
+    }
+
+    _ = player.press(key)
+    typed.add(key)
+  }
+
+  expect terminal_after("\r{typed}").text() == player.look().text()
 }
