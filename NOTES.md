@@ -38,3 +38,5 @@ None.
   says when that was. A bin that falls short is "spoiled" if the morning was over, and otherwise
   "not pure enough".
 - A dial goes round from its last notch to its first, and keeps its setting when the machine moves.
+- Esc leaves the help or an inquiry. Backspace, Delete and `=` do what `b`, `x` and `+` do.
+- Every key counts, however soon it follows another. So Alt with a key acts as Esc and then that key.
