@@ -70,7 +70,9 @@ pub fn Piece.crushed(self) -> List<Piece> {
     result.sum(fragment => fragment.grams_of(material)) == @grams_of(material)
   }
 
-  claim result.all(fragment => not fragment.is_joined())
+  // Every part is crushed, wherever it was in the piece.
+  claim result == @parts.flat_map(part => part.crushed())
+  claim result.all(fragment => fragment.parts.size == 1)
 
   var fragments = List<Piece>()
   for at, part in @parts {
