@@ -18,6 +18,18 @@ pub type App {
   mornings: List<Morning>,
   pub readonly best: List<Int>,
 }
+  claim @day < week.size and @mornings.size == week.size and @best.size == week.size
+
+  // Whatever the player does, a day's best can only rise, to what its finished morning has earned.
+  claim every method {
+    every day, was in old @best {
+      @best[day] == was or (@best[day] > was and has_earned(@mornings[day], @best[day]))
+    }
+  }
+
+spec fn has_earned(morning: Morning, coins: Int) -> Bool {
+  morning.is_over() and coins == morning.total_worth()
+}
 
 pub fn App.new() -> App {
   App {
@@ -37,15 +49,18 @@ pub fn App.change_day(edit self, offset: Int) {
   @is_running = false
 }
 
+// Only a finished morning counts, and a worse one takes nothing away.
+spec fn App.has_kept_score(self, earlier: App) -> Bool {
+  @best.size == earlier.best.size and every day, was in earlier.best {
+    morning = @mornings[day]
+    @best[day]
+      == if day == @day and morning.is_over() { max(was, morning.total_worth()) } else { was }
+  }
+}
+
 // One beat of a belt that's running.
 pub fn App.tick(edit self) {
-  // Only a finished morning counts, and a worse one takes nothing away.
-  claim @best.size == old @best.size
-  claim every day, was in old @best {
-    @best[day]
-      == if day == @day and @morning().is_over() { max(was, @morning().earnings()) } else { was }
-  }
-
+  claim @has_kept_score(old self)
   claim if @morning().is_over() { not @is_running }
 
   @mornings[@day].step()
@@ -56,6 +71,8 @@ pub fn App.tick(edit self) {
 }
 
 pub fn App.step(edit self) {
+  claim @has_kept_score(old self)
+
   @is_running = false
   @tick()
 }
@@ -67,9 +84,15 @@ pub fn App.step_back(edit self) {
 pub fn App.skip_to_end(edit self) {
   claim terminates
   claim @morning().is_over()
+  claim if not (old self).morning().is_over() { @has_kept_score(old self) }
 
   while not @morning().is_over() {
     decreases @morning().most_steps_left()
+    invariant if (old self).morning().is_over() {
+      self == old self
+    } else {
+      @has_kept_score(old self)
+    }
 
     @step()
   }

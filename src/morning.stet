@@ -184,8 +184,12 @@ pub spec fn Morning.worth(self, bin: Int) -> Int {
   if is_pure_enough { wanted * buyer.coins_per_kg / 1000 } else { 0 }
 }
 
+pub spec fn Morning.total_worth(self) -> Int {
+  range_list(0, @line.belt.bin_count()).sum(bin => @worth(bin))
+}
+
 pub fn Morning.earnings(self) -> Int {
-  claim result == range_list(0, @line.belt.bin_count()).sum(bin => @worth(bin))
+  claim result == @total_worth()
 
   var coins = 0
   for bin in 0..@line.belt.bin_count() {
