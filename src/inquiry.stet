@@ -73,12 +73,17 @@ pub type Inquiry {
 }
   claim every stray in @strays { is_real(@morning, stray) }
   claim @chosen < @strays.size and @stop <= @strays[@chosen].load.past.size
+  claim every method { @morning == old @morning and @strays == old @strays }
 
 // Starts where a stray landed, in the bin at `near` if that has one. It's none if nothing has
 // strayed.
 pub fn Inquiry.open(morning: Morning, near: Place) -> Inquiry? {
   claim (result is not none) == morning.loads.any(load => has_strayed(morning.line, load))
   claim if result is some(opened) { opened.morning == morning }
+  claim if result is some(opened) {
+    opened.strays.sum(stray => stray.count)
+      == morning.loads.count(load => has_strayed(morning.line, load))
+  }
 
   found = strays(morning)
   if found.is_empty() { return none }
@@ -96,17 +101,22 @@ pub fn Inquiry.change_stray(edit self, offset: Int) {
 }
 
 pub fn Inquiry.rewind(edit self) {
+  claim @chosen == old @chosen and @stop == max(old @stop - 1, 0)
+
   if @stop > 0 { @stop -= 1 }
 }
 
 pub fn Inquiry.advance(edit self) {
+  claim @chosen == old @chosen and @stop == min(old @stop + 1, @strays[@chosen].load.past.size)
+
   if @stop < @stray().load.past.size { @stop += 1 }
 }
 
 // The stray as it was at this stop. Before a crusher, that's the item that it was part of.
 pub fn Inquiry.followed(self) -> Load {
   claim has_true_trail(@morning.line, @morning.delivery, result) and result.past.size == @stop
-  claim (result.past + [result.now]).is_prefix_of(@stray().load.past + [@stray().load.now])
+  spec load = @strays[@chosen].load
+  claim (result.past + [result.now]).is_prefix_of(load.past + [load.now])
 
   trail = @trail()
   Load { item: @stray().load.item, past: copy trail[..@stop], now: trail[@stop] }
@@ -121,6 +131,18 @@ pub type Standing = pure_enough | not_pure_enough | spoiled
 pub fn Inquiry.standing(self) -> Standing? {
   // A spoiled bin earns nothing, and no step changes a morning that's over.
   claim if result == :spoiled { @morning.is_over() and @morning.worth(@stray().bin) == 0 }
+
+  // Every buyer's bin is judged, and is called pure enough just when it is.
+  spec place = Place.bin(@stray().bin)
+  claim match @morning.line.buyer_at(@stray().bin) {
+    none => result is none
+    some(buyer) => {
+      wanted = @morning.material_at(place, buyer.material)
+      total = @morning.grams_at(place)
+      result is not none
+        and (result == :pure_enough) == (total > 0 and wanted * 100 >= total * buyer.purity)
+    }
+  }
 
   bin = @stray().bin
   buyer = try @morning.line.buyer_at(bin)

@@ -145,11 +145,11 @@ pub fn Morning.pieces_at(self, place: Place) -> List<Piece> {
   @loads.filter(load => load.now.place == place).map(load => load.now.piece)
 }
 
-spec fn Morning.grams_at(self, place: Place) -> Int {
+pub spec fn Morning.grams_at(self, place: Place) -> Int {
   @loads.sum(load => if load.now.place == place { load.now.piece.grams() } else { 0 })
 }
 
-spec fn Morning.material_at(self, place: Place, material: Material) -> Int {
+pub spec fn Morning.material_at(self, place: Place, material: Material) -> Int {
   @loads.sum(load => if load.now.place == place { load.now.piece.grams_of(material) } else { 0 })
 }
 
