@@ -26,7 +26,8 @@ None.
 - Nothing is saved, and every day is open from the start.
 - Changing a machine, a dial or a bin puts all the rubbish back in the cart.
 - A day is won only when its morning has run to the end. A later, worse run doesn't take that away.
-- Each day keeps its line and its step while the player looks at another.
+- Each day keeps its line and its step while the player looks at another. The cursor goes back to
+  the first pad.
 - A joined piece is as long as its longest part. In a bin, its wanted part counts toward the purity
   and the rest counts against it.
 - Purity is by weight, and is shown rounded down. A bin that's exactly at the limit is paid.

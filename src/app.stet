@@ -44,6 +44,11 @@ pub fn App.morning(self) -> read Morning { @mornings[@day] }
 
 // The week goes round, and each day stays as it was left.
 pub fn App.change_day(edit self, offset: Int) {
+  claim @mornings == old @mornings
+
+  // The days' belts differ, and the cursor is never left on a place that the new one lacks.
+  claim @mornings[@day].line.belt.has(@cursor)
+
   @day = (@day + offset).floor_mod(week.size)
   @cursor = :pad(0)
   @is_running = false

@@ -422,3 +422,16 @@ test "the header picks out today" {
   _ = player.press("nn")
   expect player.screen().cells[0].filter(cell => cell.style.reverse).map(cell => cell.text) == ["W"]
 }
+
+test "wherever the cursor was, another day starts with it on the first pad" {
+  var player = Player.with_any_line(0)
+  belt = copy player.app.morning().line.belt
+  for place in belt.pads.flat_map(pad => [pad.chute, pad.onward]) {
+    for (away, back) in [("n", "p"), ("p", "n")] {
+      player.go_to(place)
+      _ = player.press(away)
+      expect player.app.cursor == :pad(0)
+      _ = player.press(back)
+    }
+  }
+}
