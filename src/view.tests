@@ -189,6 +189,24 @@ test "reaching the goal but not the record earns a tick" {
   expect screen.contains("64¢ wins the day.") and screen.contains("MTW✓FSS")
 }
 
+// Earns Thursday's goal of 60¢, and not a coin more.
+const thursday_tie = "4+{right}1{right}++{right}-{down}1{left}3{left}{left}2"
+
+fn green_in_header(edit player: Player) -> Text {
+  player.screen().cells[0]
+    .filter(cell => cell.style.color == :green)
+    .map(cell => cell.text)
+    .join("")
+}
+
+test "earning exactly the goal turns the figure green, and earns a tick" {
+  var player = Player.new()
+  _ = player.press("nnn{thursday_tie}")
+  expect green_in_header(edit player) == ""
+  expect player.press("e").contains("60¢ goal 60¢ record 66¢ MTW✓FSS")
+  expect green_in_header(edit player) == "60¢✓"
+}
+
 // The purity that's drawn on a bin, between its two walls.
 fn drawn_purity(screen: Str, bin: Size) -> Text {
   screen.lines()[11].split_text("│").list()[2 * bin + 1].trim()
@@ -434,4 +452,20 @@ test "wherever the cursor was, another day starts with it on the first pad" {
       _ = player.press(back)
     }
   }
+}
+
+test "the spare keys do what the listed ones do" {
+  keys: (Text, Text) = each(
+    ("=", "+"),
+    ("\x1b[3~", "x"),
+    ("? ", "?\r"),
+    ("?\x1b", "?\r"),
+    ("nef\x1b", "nef\r"),
+    ("nefb", "nef{left}"),
+    ("nef\x7f", "nef{left}"),
+    ("nefb ", "nefb{right}"),
+    ("neff", "nef{down}"),
+  )
+
+  expect screen_after(keys.0) == screen_after(keys.1)
 }
