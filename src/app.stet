@@ -78,6 +78,10 @@ pub fn App.tick(edit self) {
 pub fn App.step(edit self) {
   claim @has_kept_score(old self)
 
+  // This is why skipping to the end gets there.
+  spec earlier = (old @mornings)[old @day]
+  claim earlier.is_over() or @mornings[@day].most_steps_left() < earlier.most_steps_left()
+
   @is_running = false
   @tick()
 }
