@@ -207,6 +207,13 @@ test "earning exactly the goal turns the figure green, and earns a tick" {
   expect green_in_header(edit player) == "60¢✓"
 }
 
+test "passing the goal partway wins nothing, if a later piece spoils a bin" {
+  line = "2+{right}+{right}4++{right}++{down}{right}1{left}3{left}2"
+  var player = Player.new()
+  expect player.press("nnn{line}{" ".repeat(14)}").contains("61¢ goal 60¢ record 66¢ MTWTFSS")
+  expect player.press("e").contains("46¢ goal 60¢ record 66¢ MTWTFSS")
+}
+
 // The purity that's drawn on a bin, between its two walls.
 fn drawn_purity(screen: Str, bin: Size) -> Text {
   screen.lines()[11].split_text("│").list()[2 * bin + 1].trim()
