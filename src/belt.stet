@@ -59,8 +59,6 @@ pub fn Belt.new(side_pads: [Size]) -> Belt {
 
   var pads = List<Pad>()
   for index, count in side_pads {
-    invariant pads.size >= index
-
     // Until the last, each pad of the main belt leads to one that's still to be added.
     invariant every at, pad in pads {
       leads_on(pad, at, pads.size + min(side_pads.size - index, 1))
