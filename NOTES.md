@@ -1,7 +1,15 @@
 # Notes
 
 ## Open questions about the spec
-None.
+1. Should keys work while the window is too small to show the game? Today they do, so `x` empties a
+   pad unseen, and a running belt runs on. The game could wait instead, as it does behind the help.
+2. Should a pad's list show what really reaches that pad? Today it marks each item as it left the
+   cart. So Wednesday's sieve shows "→ jam jar", though the jars arrive as shards and all drop.
+   Listing the arrivals would be truer, but would give away some of the puzzle.
+3. Is the picker's label enough of a "displayed test"? "◆ ≥ 8 cm" has no room for "over half glass",
+   which shows only while the cursor is on her. The help could explain the label.
+4. Should the game leave the mouse alone? It captures the mouse and doesn't use it, so most terminals
+   need Shift to select text. If it let go, the wheel would act as the arrows in many of them.
 
 ## Rules that must always hold
 1. No rubbish appears or vanishes. What's on the belts and in the bins weighs exactly what the cart
@@ -25,6 +33,7 @@ None.
 ## Other rules that a player would notice
 - Nothing is saved, and every day is open from the start.
 - Changing a machine, a dial or a bin puts all the rubbish back in the cart.
+- The coins at the top are what the bins would earn at that step, so they can pass the goal and fall.
 - A day is won only when its morning has run to the end. A later, worse run doesn't take that away.
 - Each day keeps its line and its step while the player looks at another. The cursor goes back to
   the first pad.

@@ -57,18 +57,23 @@ The proofs are about the game's state, and stop short of the screen. None of the
 - A buyer pays the stated price, rounded down, for the wanted material in a bin that meets the stated
   purity, and nothing for one that doesn't. The day's earnings are the sum of what each bin's own
   contents earn in that way, and the tip earns nothing. (src/buyer.stet, src/morning.stet)
-- A step changes a day's best earnings only if that day's morning is over, and never lowers them.
+- Nothing that the player does lowers a day's best earnings, or raises them except to what that day's
+  finished morning has earned. A morning counts whether it's run, stepped or skipped to its end.
   (src/app.stet)
+- Changing the day leaves every day's line and step alone, and puts the cursor on a place that the new
+  day has. (src/app.stet)
 - None of a day's machines is on two pads, and none of its buyers has two bins. Moving one, or taking
   it off, leaves the day with the same machines, settings and buyers. (src/slots.stet, src/line.stet)
 - There's a stray to follow just when some piece has strayed. Each that's listed is a real stray in
-  the bin that's named, their counts add up to the number that strayed, and rewinding one keeps to
-  its own trail. (src/inquiry.stet)
-- A bin is judged spoiled only if the morning is over and the bin earns nothing. (src/inquiry.stet)
+  the bin that's named, their counts add up to the number that strayed, and rewinding or replaying one
+  moves a stop at a time along its own trail. (src/inquiry.stet)
+- A bin is judged spoiled only if the morning is over and the bin earns nothing. It's judged pure
+  enough just when it meets its buyer's purity. (src/inquiry.stet)
 
 ## What's only tested
 - That a machine's test is the one that its label and its rule display, and that the reason it gives
   in a trail is true. Every notch of every dial is tried, with pieces on both sides of its limit.
+- That a dial turns the machine at the cursor, and that a changed line gets that day's cartload.
 - That the belts lead to the right places, against a plain model.
 - That each day's record can be reached and can't be beaten, and that its starting line misses the
   goal. A search covers every way to set out the day's machines, dials and bins, and skips only those
@@ -80,8 +85,9 @@ The proofs are about the game's state, and stop short of the screen. None of the
 - That the screen tells the truth. On random lines for every day, the tests read off the pads, belts,
   heaps, weights, purities, payments, headings, lists, forecasts and trails, and compare them with the
   line and its pieces. (src/board.tests, src/panel.tests, src/trail.tests)
-- The keys, the marks for days that are won, and that each day keeps its line and its step.
-  test/run.stet also plays two days on the built program.
+- That only the strays in a heap are red, with 16 colours, 256 or more. (src/board.tests)
+- The keys, however quickly they arrive, and the marks for days that are won, even at a tie with the
+  goal. test/run.stet also plays two days on the built program.
 
 ## What's checked as it runs
 - That a dial is on one of its notches when it's turned, and any index or sum that the compiler
