@@ -1,16 +1,5 @@
 # Notes
 
-## Open questions about the spec
-1. Should keys work while the window is too small to show the game? Today they do, so `x` empties a
-   pad unseen, and a running belt runs on. The game could wait instead, as it does behind the help.
-2. Should a pad's list show what really reaches that pad? Today it marks each item as it left the
-   cart. So Wednesday's sieve shows "→ jam jar", though the jars arrive as shards and all drop.
-   Listing the arrivals would be truer, but would give away some of the puzzle.
-3. Is the picker's label enough of a "displayed test"? "◆ ≥ 8 cm" has no room for "over half glass",
-   which shows only while the cursor is on her. The help could explain the label.
-4. Should the game leave the mouse alone? It captures the mouse and doesn't use it, so most terminals
-   need Shift to select text. If it let go, the wheel would act as the arrows in many of them.
-
 ## Rules that must always hold
 1. No rubbish appears or vanishes. What's on the belts and in the bins weighs exactly what the cart
    has delivered, material by material, even after crushing.
@@ -29,6 +18,10 @@
 11. Some line earns each day's record, and no line earns more.
 12. Each weight, purity, price, payment and pad's letter on the screen is the real one.
 13. In a heap, only strays are red, however few colours the terminal has.
+14. A pad's list is just what arrives there over the morning, and each mark is what then happens to
+    that piece.
+15. A list's pages together show each of its kinds exactly once.
+16. Nothing in the game changes while the window is too small to show it.
 
 ## Other rules that a player would notice
 - Nothing is saved, and every day is open from the start.
@@ -50,3 +43,21 @@
 - A dial goes round from its last notch to its first, and keeps its setting when the machine moves.
 - Esc leaves the help or an inquiry. Backspace, Delete and `=` do what `b`, `x` and `+` do.
 - Every key counts, however soon it follows another. So Alt with a key acts as Esc and then that key.
+- A pad lists every piece that reaches it in a whole morning on the present line, in the condition in
+  which it arrives. The list is the same at every step, and follows a change to the line at once. An
+  empty pad marks everything →. If nothing arrives, it says "Nothing reaches this pad."
+- Pieces that are alike are counted together. A pad's are ordered by the material of their first
+  part, then by weight, and then as they arrive. A bin's strays come first.
+- A list of ten kinds or fewer is shown whole. A longer one shows nine to a page, and `m` turns the
+  page, going round from the last to the first. The tenth place says how many kinds are on later
+  pages, as in "m: 5 more kinds", or on the last page "m: back to the top".
+- A list returns to its first page when the cursor moves, the day changes or what's listed changes,
+  if only in a count or a mark. Otherwise it keeps its page, even through a step or a turn of a dial.
+- `m` changes nothing else, and doesn't pause a running belt. It does nothing on a short list, in the
+  help or while following a stray.
+- While "Please enlarge the window" shows, only `q` and Ctrl-C work. Other keys, even Ctrl-Z, are
+  dropped and aren't kept for later. A running belt waits, and then runs on from the same step.
+- The help fits 80 by 24. It says that a picker's "◆ ≥ 8 cm" means over half glass by weight and at
+  least 8 cm long.
+- The game never asks the terminal to report the mouse, so text can be selected as usual. The wheel
+  may act as the arrows.
