@@ -36,6 +36,9 @@ It needs a UTF-8 terminal of at least 80 by 24.
 | `n` `p` | The next day, or the one before |
 | `?` `q` | Help, and quit |
 
+Below the station, a pad lists all that reaches it in a whole morning, marked with what it does to
+each piece. A bin lists what has landed so far.
+
 For a first win, press Enter to leave the help, `e` to see last night's line fall short, and `f` then
 ← to see the sieve take the bolts. Press Enter to mend it, `2` to put the magnet first, ↓ and `1` to
 bring the steel bin below it, and Enter to run it.

@@ -145,6 +145,18 @@ pub fn Morning.pieces_at(self, place: Place) -> List<Piece> {
   @loads.filter(load => load.now.place == place).map(load => load.now.piece)
 }
 
+// Every piece that reaches this pad in a whole morning, as it is when it gets there. Nothing waits
+// on a pad, so each is seen there at just one step.
+pub fn arrivals(line: Line, delivery: [Piece], pad: Size) -> List<Piece> {
+  var morning = Morning.new(line, copy delivery), pieces = List<Piece>()
+  while not morning.is_over() {
+    morning.step()
+    pieces.append(morning.pieces_at(:pad(pad)))
+  }
+
+  pieces
+}
+
 pub spec fn Morning.grams_at(self, place: Place) -> Int {
   @loads.sum(load => if load.now.place == place { load.now.piece.grams() } else { 0 })
 }

@@ -102,3 +102,26 @@ test "the bins end up as in the model" (sides: SidePads, machines: List<Machine>
   expect List.filled_by(belt.bin_count(), bin => morning.pieces_at(:bin(bin)))
     == model_bins(sides, machines, cart)
 }
+
+// The heap that meets each pad, in the same model.
+fn model_pads(side_pads: [Size], machines: [Machine], delivery: [Piece]) -> List<List<Piece>> {
+  var pads = List<List<Piece>>(), main = copy delivery
+  for count in side_pads {
+    (dropped, rest) = split(machines.get(pads.size), main)
+    pads.push(replace(edit main, rest))
+    var side = dropped
+    for _ in 0..count {
+      riding = split(machines.get(pads.size), side).1
+      pads.push(replace(edit side, riding))
+    }
+  }
+
+  pads
+}
+
+test "each pad gets the model's heap" (sides: SidePads, machines: List<Machine>, cart: Delivery) {
+  belt = Belt.new(sides)
+  line = Line.new(belt, machines, List.filled(belt.bin_count(), none))
+  expect List.filled_by(belt.pads.size, pad => arrivals(line, cart, pad))
+    == model_pads(sides, machines, cart)
+}

@@ -6,7 +6,7 @@ import ./days { Day }
 import ./inquiry
 import ./line { Line }
 import ./machine { Verdict }
-import ./morning { Morning }
+import ./morning { Morning, arrivals }
 import ./paint { bad, chosen, faint, good, page_width, plain, run, strong }
 import ./rubbish { Piece }
 
@@ -24,20 +24,21 @@ pub fn draw(edit frame: Frame, day: Day, morning: Morning, cursor: Place) {
     :bin(bin) => bin_heading(line, bin)
   })
 
-  draw_list(edit frame, match cursor {
-    :pad(pad) => cartload_entries(morning, pad)
-    :bin(bin) => bin_entries(morning, bin)
-  })
+  match cursor {
+    :pad(pad) => draw_list(edit frame, pad_entries(morning, pad), "Nothing reaches this pad.")
+    :bin(bin) => draw_list(edit frame, bin_entries(morning, bin), "Nothing has landed here.")
+  }
 
   paint.paragraph(edit frame, message_row, message(day, morning))
 }
 
 data Entry { mark: Run, piece: Piece, count: Int }
 
-// The whole cartload, marked with what this pad would do to each item as it left the cart.
-fn cartload_entries(morning: Morning, pad: Size) -> List<Entry> {
-  items = morning.delivery.sorted_by(item => (Int(item.parts[0].material), item.grams()))
-  tally(items).map(((piece, count)) => {
+// All that reaches this pad in a whole morning, marked with what the pad does to it.
+fn pad_entries(morning: Morning, pad: Size) -> List<Entry> {
+  pieces = arrivals(morning.line, morning.delivery, pad)
+    .sorted_by(piece => (Int(piece.parts[0].material), piece.grams()))
+  tally(pieces).map(((piece, count)) => {
     Entry { mark: verdict_mark(morning.line.verdict(pad, piece)), piece, count }
   })
 }
@@ -63,10 +64,8 @@ fn verdict_mark(verdict: Verdict) -> Run {
   run(verdict.arrow, if verdict is :rides_on { faint } else { chosen })
 }
 
-fn draw_list(edit frame: Frame, entries: [Entry]) {
-  if entries.is_empty() {
-    return frame.put(3, list_row, "Nothing has landed here.", faint)
-  }
+fn draw_list(edit frame: Frame, entries: [Entry], if_empty: Str) {
+  if entries.is_empty() { return frame.put(3, list_row, if_empty, faint) }
 
   room = 2 * list_rows
   shown = if entries.size <= room { entries } else { entries[..room - 1] }

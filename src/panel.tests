@@ -1,5 +1,5 @@
 // Reads what's below the station, and checks it against the line and the morning's pieces.
-import ./playing { Player, Screen, description, letters }
+import ./playing { Player, Screen, description, down, left, letters, right }
 
 // Everything in the list, down its left side and then its right.
 fn listed(screen: Screen) -> List<Text> {
@@ -21,9 +21,35 @@ fn numbered(names: [Text]) -> Text {
   List.filled_by(names.size, at => "{at + 1} {names[at]}").join(" ")
 }
 
-test "a pad's panel gives its machine's rule, and what that does to each item" (seed: u64) {
+// What a pad should list, in order. This goes by the trails of the finished morning, and tells each
+// mark from where the piece went next, and not from the machine.
+fn expected_at_pad(morning: Morning, pad: Size) -> List<Text> {
+  var ended = morning, visits = List<(Piece, Text)>()
+  ended.finish()
+  for load in ended.loads {
+    trail = load.past + [load.now]
+    at = trail.find_where(stop => stop.place == :pad(pad)) else continue
+
+    // Fragments share the trail of what they came from, so only the first of them counts it.
+    if trail[at + 1..].any(stop => stop.fragment > 0) { continue }
+    (here, next) = (trail[at], trail[at + 1])
+    is_dropped = next.place == morning.line.belt.pads[pad].chute
+    mark = if is_dropped { "↓" } else if next.piece != here.piece { "✕" } else { "→" }
+    visits.push((here.piece, mark))
+  }
+
+  pieces = visits.map(visit => visit.0)
+  visits.sort_by(((piece, _)) => (Int(piece.parts[0].material), piece.grams()))
+  Set.of(visits.map(((piece, mark)) => "{mark} {counted(piece, pieces)}")).keys()
+}
+
+test "a pad's panel gives its machine's rule, what arrives, and what then happens to it" (
+  seed: u64,
+  steps: u8,
+) {
   var player = Player.with_any_line(seed)
-  (line, cart) = (player.app.morning().line, player.app.morning().delivery)
+  for _ in 0..steps % 24 { player.app.step() }
+  line = player.app.morning().line
   for pad in 0..line.belt.pads.size {
     player.go_to(:pad(pad))
     screen = player.screen()
@@ -38,12 +64,64 @@ test "a pad's panel gives its machine's rule, and what that does to each item" (
       some(other) => "{letters[pad]} {other.title()} {other.rule()}"
     }
 
-    taken = if machine is some(:crusher(_)) { "✕" } else { "↓" }
-    expect listed(screen).sorted() == kinds(cart.map(item => {
-      mark = if machine is some(present) and present.takes(item) { taken } else { "→" }
-      "{mark} {counted(item, cart)}"
-    }))
+    entries = expected_at_pad(player.app.morning(), pad)
+    expect listed(screen)
+      == if entries.is_empty() {
+        ["Nothing reaches this pad."]
+      } else if entries.size <= 10 {
+        entries
+      } else {
+        entries[..9] + ["and {entries.size - 9} more kinds"]
+      }
   }
+}
+
+fn list_after(keys: Str) -> List<Text> {
+  var player = Player.new()
+  _ = player.press(keys)
+  listed(player.screen())
+}
+
+test "Monday's magnet lists no bolts or grit at any step, until the sieve is taken away" {
+  later: Text = each("", " ", "e")
+  (tins, bottles) = (
+    "↓ 2× ■ food tin 11 cm 60 g",
+    ["→ 2× ◆ beer bottle 22 cm 240 g", "→ 1× ◆ wine bottle 30 cm 450 g"],
+  )
+
+  expect list_after("{right}{later}") == [tins, bottles[0], bottles[1]]
+  expect list_after("{right}{later}{left}x{right}")
+    == ["↓ 3× ■ bolt 2 cm 40 g", tins, bottles[0], bottles[1], "→ 2× * grit 2 cm 120 g"]
+}
+
+test "Wednesday's sieve lists the shards that reach it, and not the jars" {
+  expect list_after("nn{right}{right}") == [
+    "↓ 8× ◆ jar shard 2 cm 66 g",
+    "↓ 4× ◆ jar shard 2 cm 68 g",
+    "↓ 3× ◆ beer bottle shard 2 cm 80 g",
+    "↓ 2× * grit 2 cm 120 g",
+    "↓ 1× * stone 4 cm 180 g",
+  ]
+}
+
+test "a pad that nothing reaches says so" {
+  expect list_after("nn{right}3++{right}") == ["Nothing reaches this pad."]
+}
+
+test "Friday's side belt lists what the magnet drops, and the main belt lists the rest" {
+  steel: List<Text> = ["↓ 1× ■ food tin 11 cm 60 g", "↓ 1× ■ frying pan 28 cm 600 g"]
+  expect list_after("nnnn{down}") == steel
+
+  (cart, rest) = (list_after("nnnn"), list_after("nnnn{right}"))
+  expect cart[..2] == steel and rest.size == 8
+  expect rest.map(entry => entry.cut(' ').1) == cart[2..].map(entry => entry.cut(' ').1)
+}
+
+test "the first pad lists the whole cart, with ties in the order that they leave it" {
+  day = each(0..days.week.size)
+  cart = days.week[day].delivery.sorted_by(item => (Int(item.parts[0].material), item.grams()))
+  expect list_after("n".repeat(day) + "x")
+    == Set.of(cart.map(item => "→ {counted(item, cart)}")).keys()
 }
 
 fn check_bin_panel(edit player: Player, bin: Size) {

@@ -89,7 +89,7 @@ fn row_with(screen: Str, text: Str) -> Text {
   row.words().list().join(" ")
 }
 
-test "at a pad, the cartload is listed with what that machine would do to each item" {
+test "at the first pad, the cartload is listed with what that machine does to each item" {
   expect row_with(screen_after(""), "bolt") == "↓ 3× ■ bolt 2 cm 40 g"
   expect row_with(screen_after("x"), "bolt") == "→ 3× ■ bolt 2 cm 40 g"
   expect row_with(screen_after("nn"), "jam jar").starts_with("✕ 4× ◆+■ jam jar 9%■ 12 cm 220 g")
