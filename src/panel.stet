@@ -3,12 +3,11 @@ import extra/tui { Frame, Run, Style }
 import ./belt { Place }
 import ./board { pad_letter }
 import ./days { Day }
-import ./inquiry
 import ./line { Line }
+import ./listing { Entry, Mark }
 import ./machine { Verdict }
-import ./morning { Morning, arrivals }
+import ./morning { Morning }
 import ./paint { bad, chosen, faint, good, page_width, plain, run, strong }
-import ./rubbish { Piece }
 
 const choices_row = 14
 const heading_row = 15
@@ -24,40 +23,20 @@ pub fn draw(edit frame: Frame, day: Day, morning: Morning, cursor: Place) {
     :bin(bin) => bin_heading(line, bin)
   })
 
-  match cursor {
-    :pad(pad) => draw_list(edit frame, pad_entries(morning, pad), "Nothing reaches this pad.")
-    :bin(bin) => draw_list(edit frame, bin_entries(morning, bin), "Nothing has landed here.")
-  }
+  draw_list(edit frame, listing.entries(morning, cursor), match cursor {
+    :pad(_) => "Nothing reaches this pad."
+    :bin(_) => "Nothing has landed here."
+  })
 
   paint.paragraph(edit frame, message_row, message(day, morning))
 }
 
-data Entry { mark: Run, piece: Piece, count: Int }
-
-// All that reaches this pad in a whole morning, marked with what the pad does to it.
-fn pad_entries(morning: Morning, pad: Size) -> List<Entry> {
-  pieces = arrivals(morning.line, morning.delivery, pad)
-    .sorted_by(piece => (Int(piece.parts[0].material), piece.grams()))
-  tally(pieces).map(((piece, count)) => {
-    Entry { mark: verdict_mark(morning.line.verdict(pad, piece)), piece, count }
-  })
-}
-
-// Strays come first, and are marked.
-fn bin_entries(morning: Morning, bin: Size) -> List<Entry> {
-  pieces =
-    morning.pieces_at(:bin(bin)).sorted_by(piece => not inquiry.is_stray(morning.line, bin, piece))
-  tally(pieces).map(((piece, count)) => {
-    mark = if inquiry.is_stray(morning.line, bin, piece) { "!" } else { " " }
-    Entry { mark: run(mark, bad), piece, count }
-  })
-}
-
-// Counts the pieces that are alike, in the order that they first appear.
-fn tally(pieces: [Piece]) -> List<(Piece, Int)> {
-  var counts = Map<Piece, Int>()
-  for piece in pieces { counts.increment(piece) }
-  counts.map((piece, count) => (piece, count))
+fn entry_mark(mark: Mark) -> Run {
+  match mark {
+    :verdict(verdict) => verdict_mark(verdict)
+    :stray => run("!", bad)
+    :in_its_place => run(" ", bad)
+  }
 }
 
 fn verdict_mark(verdict: Verdict) -> Run {
@@ -72,7 +51,7 @@ fn draw_list(edit frame: Frame, entries: [Entry], if_empty: Str) {
   for at, entry in shown {
     (left, row) = (1 + at / list_rows * page_width / 2, list_row + at % list_rows)
     count = run("{entry.count}× ".pad_start(4), faint)
-    frame.put_row(left, row, [entry.mark, count] + paint.described(entry.piece))
+    frame.put_row(left, row, [entry_mark(entry.mark), count] + paint.described(entry.piece))
     paint.right_aligned(edit frame, left + 38, row, [run(paint.measurements(entry.piece))])
   }
 

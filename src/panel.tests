@@ -1,5 +1,7 @@
 // Reads what's below the station, and checks it against the line and the morning's pieces.
+import ./inquiry
 import ./playing { Player, Screen, description, down, left, letters, right }
+import ./rubbish { Piece }
 
 // Everything in the list, down its left side and then its right.
 fn listed(screen: Screen) -> List<Text> {
