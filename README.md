@@ -33,6 +33,7 @@ It needs a UTF-8 terminal of at least 80 by 24.
 | Enter | Run or pause |
 | `e` `r` | Go to the end of the morning, or its start |
 | `f` | Follow a stray. Then ← and → rewind and replay it, ↑ and ↓ choose another, and Enter leaves the cursor where you were looking |
+| `m` | Turn the page of a list that has more than ten kinds. After the last page comes the first |
 | `n` `p` | The next day, or the one before |
 | `?` `q` | Help, and quit |
 

@@ -4,12 +4,14 @@ import ./cursor { Direction }
 import ./days { Day, week }
 import ./inquiry { Inquiry }
 import ./line { Line }
+import ./listing { Entry }
 import ./machine { Turn }
 import ./morning { Morning }
 
 pub type App {
   pub readonly day: Size = 0,
   pub readonly cursor: Place = :pad(0),
+  pub readonly page: Size = 0,  // of the list at the cursor
   pub readonly is_running: Bool = false,
   pub is_showing_help: Bool = true,
   pub inquiry: Inquiry? = none,
@@ -42,6 +44,22 @@ pub fn App.today(self) -> read Day { week[@day] }
 
 pub fn App.morning(self) -> read Morning { @mornings[@day] }
 
+pub fn App.listed(self) -> List<Entry> { listing.entries(@morning(), @cursor) }
+
+// After the last page comes the first.
+pub fn App.turn_page(edit self) { @page = (@page + 1) % listing.page_count(@listed().size) }
+
+fn App.set_cursor(edit self, place: Place) {
+  if place != @cursor { @page = 0 }
+  @cursor = place
+}
+
+// The list keeps its page unless this changes what's in it.
+fn App.set_morning(edit self, take morning: Morning) {
+  if @page > 0 and listing.entries(morning, @cursor) != @listed() { @page = 0 }
+  @mornings[@day] = morning
+}
+
 // The week goes round, and each day stays as it was left.
 pub fn App.change_day(edit self, offset: Int) {
   claim @mornings == old @mornings
@@ -51,6 +69,7 @@ pub fn App.change_day(edit self, offset: Int) {
 
   @day = (@day + offset).floor_mod(week.size)
   @cursor = :pad(0)
+  @page = 0
   @is_running = false
 }
 
@@ -68,7 +87,9 @@ pub fn App.tick(edit self) {
   claim @has_kept_score(old self)
   claim if @morning().is_over() { not @is_running }
 
-  @mornings[@day].step()
+  var next = copy @morning()
+  next.step()
+  @set_morning(next)
   if @morning().is_over() {
     @is_running = false
     @best[@day] = max(@best[@day], @morning().earnings())
@@ -109,7 +130,7 @@ pub fn App.skip_to_end(edit self) {
 
 pub fn App.rewind_to(edit self, steps: Size) {
   @is_running = false
-  @mornings[@day] = @morning().at_step(steps)
+  @set_morning(@morning().at_step(steps))
 }
 
 // A morning that's over runs again from its start.
@@ -119,7 +140,7 @@ pub fn App.run_or_pause(edit self) {
 }
 
 pub fn App.move_cursor(edit self, direction: Direction) {
-  @cursor = cursor.moved(@morning().line.belt, @cursor, direction)
+  @set_cursor(cursor.moved(@morning().line.belt, @cursor, direction))
 }
 
 // Puts a machine on the cursor's pad, or gives its bin to a buyer.
@@ -145,7 +166,7 @@ pub fn App.turn_dial(edit self, turn: Turn) {
 fn App.rebuild(edit self, take line: Line) {
   if line == @morning().line { return }
   @is_running = false
-  @mornings[@day] = Morning.new(line, @today().delivery)
+  @set_morning(Morning.new(line, @today().delivery))
 }
 
 // This does nothing unless something has strayed.
@@ -156,5 +177,5 @@ pub fn App.open_inquiry(edit self) {
 
 // Leaves the cursor where the player was looking, ready for her to mend it.
 pub fn App.close_inquiry(edit self) {
-  if @inquiry.take() is some(closed) { @cursor = closed.followed().now.place }
+  if @inquiry.take() is some(closed) { @set_cursor(closed.followed().now.place) }
 }

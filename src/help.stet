@@ -11,6 +11,7 @@ const keys = [
   ("x", "take it away"),
   ("+ -", "turn a machine's dial"),
   ("n p", "next or previous day"),
+  ("m", "turn a long list's page"),
   ("q", "quit"),
   ("Space", "one step"),
   ("b", "one step back"),
@@ -44,7 +45,7 @@ pub fn draw(edit frame: Frame) {
   paint.paragraph(edit frame, 5, [run(story)])
 
   for at, (key, action) in keys {
-    (left, row) = (1 + at / 6 * middle, 10 + at % 6)
+    (left, row) = (1 + at / 7 * middle, 9 + at % 7)
     frame.put_row(left, row, [run(key.pad_end(7), strong), run(action)])
   }
 

@@ -46,3 +46,21 @@ fn tally(pieces: [Piece]) -> List<(Piece, Int)> {
   for piece in pieces { counts.increment(piece) }
   counts.map((piece, count) => (piece, count))
 }
+
+// A longer list gives up one of these places on each page, to say how to turn it.
+pub const places_on_page = 10
+
+// `kinds_after` is how many are on later pages.
+pub data Page { entries: List<Entry>, kinds_after: Size }
+
+pub fn page_count(kinds: Size) -> Size {
+  if kinds <= places_on_page { 1 } else { kinds.ceil_div(places_on_page - 1) }
+}
+
+pub fn page(all: [Entry], number: Size) -> Page {
+  require number < page_count(all.size)
+
+  room = if page_count(all.size) == 1 { places_on_page } else { places_on_page - 1 }
+  end = min((number + 1) * room, all.size)
+  Page { entries: copy all[number * room..end], kinds_after: all.size - end }
+}

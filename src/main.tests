@@ -63,7 +63,7 @@ test "Esc leaves an inquiry, and a key that comes right behind it still counts" 
   expect terminal_after("\ref\x1bn").text().contains("Tuesday")
 }
 
-const letter_keys = "123456x+=-bernpf? \r\x7f"
+const letter_keys = "123456x+=-bernpfm? \r\x7f"
 const long_keys = [up, down, left, right, "\x1b[3~"]
 
 // A terminal's reader has to tell these three kinds apart, so each is drawn as often as the others.

@@ -12,10 +12,10 @@ import ./paint { bad, chosen, faint, good, page_width, plain, run, strong }
 const choices_row = 14
 const heading_row = 15
 const list_row = 16
-const list_rows = 5
+const list_rows = listing.places_on_page / 2
 const message_row = 21
 
-pub fn draw(edit frame: Frame, day: Day, morning: Morning, cursor: Place) {
+pub fn draw(edit frame: Frame, day: Day, morning: Morning, cursor: Place, page: Size) {
   line = morning.line
   frame.put_row(1, choices_row, choices(line, cursor))
   paint.heading(edit frame, heading_row, match cursor {
@@ -23,7 +23,7 @@ pub fn draw(edit frame: Frame, day: Day, morning: Morning, cursor: Place) {
     :bin(bin) => bin_heading(line, bin)
   })
 
-  draw_list(edit frame, listing.entries(morning, cursor), match cursor {
+  draw_list(edit frame, listing.entries(morning, cursor), page, match cursor {
     :pad(_) => "Nothing reaches this pad."
     :bin(_) => "Nothing has landed here."
   })
@@ -43,25 +43,21 @@ fn verdict_mark(verdict: Verdict) -> Run {
   run(verdict.arrow, if verdict is :rides_on { faint } else { chosen })
 }
 
-fn draw_list(edit frame: Frame, entries: [Entry], if_empty: Str) {
+fn draw_list(edit frame: Frame, entries: [Entry], page: Size, if_empty: Str) {
   if entries.is_empty() { return frame.put(3, list_row, if_empty, faint) }
 
-  room = 2 * list_rows
-  shown = if entries.size <= room { entries } else { entries[..room - 1] }
-  for at, entry in shown {
+  shown = listing.page(entries, page)
+  for at, entry in shown.entries {
     (left, row) = (1 + at / list_rows * page_width / 2, list_row + at % list_rows)
     count = run("{entry.count}× ".pad_start(4), faint)
     frame.put_row(left, row, [entry_mark(entry.mark), count] + paint.described(entry.piece))
     paint.right_aligned(edit frame, left + 38, row, [run(paint.measurements(entry.piece))])
   }
 
-  if shown.size < entries.size {
-    frame.put(
-      page_width / 2 + 3,
-      list_row + list_rows - 1,
-      "and {entries.size - shown.size} more kinds",
-      faint,
-    )
+  if shown.entries.size < entries.size {
+    more = shown.kinds_after.with_noun("more kind", "more kinds")
+    hint = if shown.kinds_after > 0 { "m: {more}" } else { "m: back to the top" }
+    frame.put(page_width / 2 + 3, list_row + list_rows - 1, hint, faint)
   }
 }
 

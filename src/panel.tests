@@ -1,6 +1,6 @@
 // Reads what's below the station, and checks it against the line and the morning's pieces.
 import ./inquiry
-import ./playing { Player, Screen, description, down, left, letters, right }
+import ./playing { Player, Screen, description, down, left, letters, right, up }
 import ./rubbish { Piece }
 
 // Everything in the list, down its left side and then its right.
@@ -11,6 +11,28 @@ fn listed(screen: Screen) -> List<Text> {
   }
 
   entries.filter(entry => not entry.is_empty())
+}
+
+// Reads a list of this many kinds through all its pages, and checks that they then go round.
+fn read_pages(edit player: Player, kind_count: Size) -> List<Text> {
+  first = player.screen()
+  var entries = List<Text>()
+  if kind_count > 10 {
+    while entries.size + 9 < kind_count {
+      page = listed(player.screen())
+      entries.extend(page[..9])
+      expect page[9] == "m: {kind_count - entries.size} more kinds"
+      _ = player.press("m")
+    }
+
+    expect player.screen().words(20, 40) == "m: back to the top"
+  }
+
+  entries.append(listed(player.screen()))
+  if kind_count > 10 { _ = entries.pop() }
+  _ = player.press("m")
+  expect player.screen() == first
+  entries
 }
 
 fn kinds(entries: [Text]) -> List<Text> { Set.of(entries).keys().sorted() }
@@ -67,14 +89,8 @@ test "a pad's panel gives its machine's rule, what arrives, and what then happen
     }
 
     entries = expected_at_pad(player.app.morning(), pad)
-    expect listed(screen)
-      == if entries.is_empty() {
-        ["Nothing reaches this pad."]
-      } else if entries.size <= 10 {
-        entries
-      } else {
-        entries[..9] + ["and {entries.size - 9} more kinds"]
-      }
+    expect read_pages(edit player, entries.size)
+      == if entries.is_empty() { ["Nothing reaches this pad."] } else { entries }
   }
 }
 
@@ -146,22 +162,147 @@ fn check_bin_panel(edit player: Player, bin: Size) {
     mark + counted(piece, pieces)
   }))
 
-  shown = listed(screen)
+  shown = read_pages(edit player, entries.size)
   expect shown.map(entry => not entry.starts_with("!")).is_sorted()
-  if entries.is_empty() {
-    expect shown == ["Nothing has landed here."]
-  } else if entries.size <= 10 {
-    expect shown.sorted() == entries
-  } else {
-    expect entries.count(entry => shown.has(entry)) == 9
-    expect shown[9] == "and {entries.size - 9} more kinds"
-  }
+  expect shown.sorted() == if entries.is_empty() { ["Nothing has landed here."] } else { entries }
 }
 
 test "a bin's panel gives its buyer's price and purity, and all that has landed" (seed: u64) {
   var player = Player.with_any_line(seed)
   player.app.skip_to_end()
   for bin in 0..player.app.morning().line.belt.bin_count() { check_bin_panel(edit player, bin) }
+}
+
+// On Sunday, the crusher at 5 cm is first, and the cursor is on the blower behind it.
+const long_pad_list = "p3-{right}"
+
+// The same with no other machine, once everything has landed in the plastic bin at the cursor.
+const long_bin_list = "p3-" + "{right}x".repeat(4) + "e{down}{right}"
+
+// The number of pieces in these entries, and their weight.
+fn totals(entries: [Text]) -> (Int, Int) {
+  figures = entries.map(entry => entry.replace("×", "").words().filter_map(word => word.to_int()))
+  (figures.sum(row => row[0]), figures.sum(row => row[0] * row[row.size - 1]))
+}
+
+test "Sunday's blower lists 14 kinds, on pages of nine and five" {
+  (first, second) = (list_after(long_pad_list), list_after("{long_pad_list}m"))
+  expect first[9] == "m: 5 more kinds" and second[5..] == ["m: back to the top"]
+
+  entries = first[..9] + second[..5]
+  expect totals(entries) == (31, 2527)
+  expect entries.filter(entry => not entry.starts_with("→")) == [
+    "↓ 2× ● crushed yoghurt pot 4 cm 10 g",
+    "↓ 3× ▲ crushed drink can 6 cm 15 g",
+    "↓ 1× * tea bag 4 cm 12 g",
+  ]
+
+  expect list_after("{long_pad_list}mm") == first
+  expect list_after("{long_pad_list}m{left}{right}") == first
+
+  whole = list_after("{long_pad_list}m{left}")
+  expect whole.size == 10 and totals(whole) == (17, 2527)
+}
+
+test "a bin's strays come first on its pages, and turning them leaves the morning alone" {
+  (first, second) = (list_after(long_bin_list), list_after("{long_bin_list}m"))
+  expect first[9] == "m: 5 more kinds" and second[5..] == ["m: back to the top"]
+
+  entries = first[..9] + second[..5]
+  expect totals(entries) == (31, 2527)
+  expect entries.map(entry => not entry.starts_with("!")).is_sorted()
+
+  var player = Player.new()
+  expect player.press("{long_bin_list}m").contains("step 22 ")
+  expect player.screen().words(12).contains("│2,527 g 0¢│")
+}
+
+fn is_on_first_page(keys: Str) -> Bool { not list_after(keys).has("m: back to the top") }
+
+test "a list goes back to its first page when the cursor moves, or the day or the list changes" {
+  for keys in [right, "{down}{up}", "np", "pn", "+", "+-", "x2", "ef\r"] {
+    expect is_on_first_page("{long_pad_list}m{keys}")
+  }
+
+  for keys in ["b", "b ", "re", "\re", "{left}{right}", "f{left}\r"] {
+    expect is_on_first_page("{long_bin_list}m{keys}")
+  }
+}
+
+test "a list keeps its page while the cursor, the day and the list stay the same" {
+  for keys in [" ", " b", "e", "er", "\r", up, "2", "??"] {
+    expect list_after("{long_pad_list}m{keys}") == list_after("{long_pad_list}m")
+  }
+
+  for keys in [" ", "e", right, down, "+", "f\r"] {
+    expect list_after("{long_bin_list}m{keys}") == list_after("{long_bin_list}m")
+  }
+}
+
+test "a dial that changes no mark leaves the page as it was" {
+  sieve_at_15 = "{long_pad_list}5"  // Everything is shorter than that, once it's crushed.
+  expect not is_on_first_page("{sieve_at_15}m+") and is_on_first_page("{sieve_at_15}m++")
+}
+
+test "m does nothing on a short list, in the help or while following a stray" {
+  keys: Text = each("", "p", "{long_pad_list}?", "{long_bin_list}f", "{long_bin_list}mf")
+  var player = Player.new()
+  screen = player.press(keys)
+  before = copy player.app
+  expect player.press("m") == screen and player.app == before
+}
+
+test "m doesn't pause a running belt, whose steps turn back a bin's page but not a pad's" {
+  is_at_pad = each(true, false)
+  var player = Player.new()
+  _ = player.press(if is_at_pad { "{long_pad_list}ebb\r" } else { "{long_bin_list}bb\r" })
+  steps = player.app.morning().steps
+  expect player.press("m").contains("m: back to the top")
+  player.session.advance(250ms)
+  screen = player.press("")
+  expect screen.contains("step {steps + 1} ") and screen.contains("m: back to the top") == is_at_pad
+}
+
+const any_keys = [
+  left,
+  right,
+  up,
+  down,
+  " ",
+  "b",
+  "e",
+  "r",
+  "\r",
+  "f",
+  "?",
+  "n",
+  "p",
+  "x",
+  "+",
+  "5",
+]
+
+// Each of these keys is followed by m, or isn't.
+type Presses = List<(u8, Bool)> where it.size <= 12
+
+test "whatever is pressed, the page only changes by m or with what's listed" (presses: Presses) {
+  var player = Player.new()
+  _ = player.press(each("{long_pad_list}m", "{long_bin_list}m"))
+  for (key, turns_page) in presses {
+    before = copy player.app
+    _ = player.press(any_keys[key % any_keys.size])
+    now = copy player.app
+    is_same =
+      now.day == before.day and now.cursor == before.cursor and now.listed() == before.listed()
+    expect now.page == if is_same { before.page } else { 0 }
+    if not turns_page { continue }
+
+    _ = player.press("m")
+    can_turn = now.listed().size > 10 and not now.is_showing_help and now.inquiry is none
+
+    // No day has 19 kinds.
+    expect player.app.page == if can_turn { 1 - now.page } else { now.page }
+  }
 }
 
 // Tells what each pad did in the morning's latest step from where its pieces went, and not from

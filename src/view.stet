@@ -73,6 +73,7 @@ fn line_keys(edit app: App) {
   if ui.is_pressed(:char('x')) or ui.is_pressed(:delete) { app.clear() }
   if ui.is_pressed(:char('+')) or ui.is_pressed(:char('=')) { app.turn_dial(:up) }
   if ui.is_pressed(:char('-')) { app.turn_dial(:down) }
+  if ui.is_pressed(:char('m')) { app.turn_page() }
 }
 
 fn belt_keys(edit app: App) {
@@ -114,7 +115,7 @@ fn page(app: App) -> Frame {
   } else {
     draw_header(edit frame, app, app.morning())
     board.draw(edit frame, app.morning(), app.cursor, followed: none)
-    panel.draw(edit frame, app.today(), app.morning(), app.cursor)
+    panel.draw(edit frame, app.today(), app.morning(), app.cursor, app.page)
     draw_keys(edit frame, line_hints)
   }
 
