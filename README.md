@@ -18,7 +18,8 @@ days to win.
 ```
 
 ## Playing
-It needs a UTF-8 terminal of at least 80 by 24.
+It needs a UTF-8 terminal of at least 80 by 24. In a smaller window the game waits, and only `q` and
+Ctrl-C work.
 
     stet build
     tmp/main

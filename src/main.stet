@@ -21,7 +21,8 @@ fn run_on_screen(edit app: App) -> ui.Ending {
   options = ui.Options { uses_alt: false }
   (ending, received) = terminal.full_screen(time_to_stop, screen => with ScreenIo = screen.io() {
     ui.run(edit app, options, (edit draft, edit provider) => with ui.View = edit provider {
-      view.show(edit draft)
+      // `ui.with_size` hears of a resize a pass late, which would let a beat of the belt slip by.
+      view.show(edit draft, ScreenIo.size())
     })
   })
 

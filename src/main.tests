@@ -3,7 +3,7 @@ import sockets { FakeSignals }
 import system { FakeEnv, FakeLog, FakeStdin, FakeStdout }
 import unix { FakeTerminal }
 import extra/tui { Frame, Pane }
-import ./playing { Player, down, is_red, left, right, sunday_solution, up }
+import ./playing { Player, down, is_red, left, right, screen_after, sunday_solution, up }
 
 with Env = FakeEnv.new(),
   Log = FakeLog.new(),
@@ -27,6 +27,20 @@ test "Ctrl-C isn't a success" {
   expect main() == 130
 }
 
+fn resize_after(time: Duration, columns: Int, rows: Int) {
+  Terminal.after(time, columns, rows)
+  Signals.after(time, :winch)
+}
+
+test "in a small window, q and Ctrl-C still end the game" {
+  run_as_written()
+  ending: (Text, u8) = each(("q", 0), ("\x03", 130))
+  resize_after(1s, 79, 24)
+  Stdin.after(2s, ending.0)
+  expect main() == ending.1 and Terminal.mode is :normal
+  expect last_frame().text().contains("Please enlarge the window")
+}
+
 test "the terminal is put back after SIGTERM" {
   run_as_written()  // If the signal were lost, the program would rightly keep running.
   Signals.after(1s, :term)
@@ -45,7 +59,11 @@ fn terminal_after(keys: Str) -> Frame {
   Stdin.after(1s, keys)
   Stdin.after(1100ms, "q")  // This comes before a running belt's first beat.
   expect main() == 0
+  last_frame()
+}
 
+// What the terminal showed just before the game ended.
+fn last_frame() -> Frame {
   leaves_the_screen = "\x1b[?1049l"
   var pane = Pane.new(80, 24, 0)
   _ = pane.push(Stdout.out.cut_bytes(leaves_the_screen).0)
@@ -61,6 +79,17 @@ test "with 16 colours, the cans in Sunday's plastic bin are red, and the plastic
 
 test "Esc leaves an inquiry, and a key that comes right behind it still counts" {
   expect terminal_after("\ref\x1bn").text().contains("Tuesday")
+}
+
+test "a belt that ran two steps before the window shrank runs on from there five seconds later" {
+  run_as_written()  // If a resize came late, the belt would rightly have run further.
+  Stdin.after(1s, "\r\r")
+  resize_after(1600ms, 80, 23)
+  Stdin.after(2s, "xen?\x1a")
+  resize_after(6600ms, 80, 24)
+  beats = each(0, 1)
+  Stdin.after(6700ms + 250ms * beats, "q")
+  expect main() == 0 and last_frame().text() == screen_after(" ".repeat(2 + beats))
 }
 
 const letter_keys = "123456x+=-bernpfm? \r\x7f"

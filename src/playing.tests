@@ -14,18 +14,24 @@ pub const down = "\x1b[B"
 pub const right = "\x1b[C"
 pub const left = "\x1b[D"
 
-pub data Player { app: App, session: ui.Session }
+pub data Player { app: App, session: ui.Session, window: (Int, Int) }
 
 // Starts on Monday, past the opening page.
 pub fn Player.new(size: (Int, Int) = (80, 24)) -> Player {
-  var player = Player { app: App.new(), session: ui.Session.new(size) }
+  var player = Player { app: App.new(), session: ui.Session.new(size), window: size }
   _ = player.press("\r")
   player
 }
 
+pub fn Player.resize(edit self, size: (Int, Int)) {
+  @window = size
+  @session.resize(size)
+}
+
 pub fn Player.look(edit self) -> Frame {
+  window = @window
   edit app = @app
-  @session.render((edit provider) => with ui.View = edit provider { show(edit app) })
+  @session.render((edit provider) => with ui.View = edit provider { show(edit app, window) })
 }
 
 // Returns the text on the screen once these keys are typed.

@@ -32,7 +32,12 @@ const inquiry_hints = [
 ]
 
 // This runs again after every key or timer, so the state only changes inside a handler.
-pub fn show(edit app: App) {
+pub fn show(edit app: App, window: (Int, Int)) {
+  if ui.is_pressed(:char('q')) { ui.quit() }
+
+  (spare_columns, spare_rows) = (window.0 - page_width, window.1 - page_height)
+  if spare_columns < 0 or spare_rows < 0 { return ask_for_room() }
+
   if app.is_showing_help {
     help_keys(edit app)
   } else if app.inquiry is none {
@@ -43,15 +48,17 @@ pub fn show(edit app: App) {
   }
 
   if ui.is_pressed(:char('?')) { app.is_showing_help = not app.is_showing_help }
-  if ui.is_pressed(:char('q')) { ui.quit() }
 
+  ui.canvas((edit frame) => frame.put_frame(spare_columns / 2, spare_rows / 2, page(app)))
+}
+
+// The game waits behind this. It gets no keys, and a running belt gets no beats.
+fn ask_for_room() {
+  // Without this, the library would still act on some keys, such as Ctrl-Z.
+  ui.intercept_keys(event => event is not (:key(:char('q'), :plain) | :key(:char('c'), :ctrl)))
   ui.canvas((edit frame) => {
-    if frame.columns < page_width or frame.rows < page_height {
-      frame.put(0, 0, "Please enlarge the window", plain)
-      frame.put(0, 1, "to {page_width} by {page_height}, or press q.", plain)
-    } else {
-      frame.put_frame((frame.columns - page_width) / 2, (frame.rows - page_height) / 2, page(app))
-    }
+    frame.put(0, 0, "Please enlarge the window", plain)
+    frame.put(0, 1, "to {page_width} by {page_height}, or press q.", plain)
   })
 }
 

@@ -47,6 +47,58 @@ test "a window of any size can be drawn" (columns: u8, rows: u8) {
   expect player.press("pe").contains("Sunday") == (columns >= 80 and rows >= 24)
 }
 
+test "keys that are pressed in a small window are dropped" {
+  var player = Player.new()
+  screen = player.press("")
+  player.resize((79, 24))
+  expect player.press("xen?").contains("Please enlarge the window")
+  player.resize((80, 24))
+  expect player.press("") == screen
+}
+
+test "a key counts if it comes just as the window is restored" {
+  var player = Player.new()
+  player.resize((79, 24))
+  _ = player.look()
+  player.resize((80, 24))
+  expect player.press("n") == screen_after("n")
+}
+
+test "a running belt waits while the window is too small, and then runs on" {
+  var player = Player.new()
+  _ = player.press("  \r")
+  player.resize((80, 23))
+  for _ in 0..20 {
+    player.session.advance(beat)
+    _ = player.look()
+  }
+
+  player.resize((80, 24))
+  expect player.press("").contains("step 2 ")
+  player.session.advance(beat)
+  expect player.press("").contains("step 3 ")
+}
+
+test "no key or beat changes the game in a window that's too small, but q quits" {
+  var player = Player.new()
+  _ = player.press(each("", "  \r", "?", "ef", "p3-{right}m"))
+  (before, screen) = (copy player.app, player.press(""))
+  size: (Int, Int) = each((79, 24), (80, 23), (200, 1), (1, 200), (0, 0))
+  player.resize(size)
+  for key in List.filled_by(128, code => "{Char(u8(code))}") + [up, down, left, right, "\x1b[3~"] {
+    if key == "q" or key == "\x03" { continue }
+    player.session.advance(beat)
+    _ = player.press(key)
+    expect player.app == before and not player.session.has_quit()
+  }
+
+  player.resize((80, 24))
+  expect player.press("") == screen and player.app == before
+  player.resize(size)
+  _ = player.press("q")
+  expect player.session.has_quit()
+}
+
 // Swaps the two machines, and then the two bins below them.
 const monday_solution = "2{down}1"
 
