@@ -24,6 +24,7 @@ const keys = [
 const legend = [
   "↓ drops down the chute    → rides on    ✕ is crushed",
   "◆+■ is joined, and moves as one until it's crushed. In a heap it's underlined.",
+  `A picker's "◆ ≥ 8 cm" means over half glass by weight and at least 8 cm long.`,
   "Crushing breaks glass into three 2 cm shards, and halves other lengths.",
   "Strays are red. A day gets ✓ for reaching its goal, and ★ for the record.",
 ]
@@ -50,5 +51,5 @@ pub fn draw(edit frame: Frame) {
   }
 
   for at, line in legend { frame.put_row(1, 17 + at, [run(line)]) }
-  paint.centred(edit frame, middle, page_height - 2, [run("Press Enter to play", strong)])
+  paint.centred(edit frame, middle, page_height - 1, [run("Press Enter to play", strong)])
 }

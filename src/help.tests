@@ -1,0 +1,28 @@
+import ./machine { Machine }
+import ./playing { screen_after }
+
+test "the whole help fits 80 by 24, with every key and the meaning of the picker's label" {
+  rows = screen_after("?").lines().map(row => row.words().list().join(" "))
+  expect rows.filter(row => not row.is_empty()) == [
+    "D O W N T H E S O R T I N G B E L T",
+    "════ ■ steel ══ ◆ glass ══ ≡ paper ══ ● plastic ══ ▲ aluminium ══ * muck ═══════",
+    "The village recycling station is paid only for clean bins. Put the machines in",
+    "the right order, send the morning's rubbish down the belt, and earn the day's",
+    "goal. When a piece lands in the wrong bin, rewind it to see why.",
+    "←↑↓→ move among pads and bins Space one step",
+    "1-6 put a machine or bin here b one step back",
+    "x take it away Enter run or pause",
+    "+ - turn a machine's dial e r go to the end or the start",
+    "n p next or previous day f follow a stray piece",
+    "m turn a long list's page ? this page",
+    "q quit",
+    "↓ drops down the chute → rides on ✕ is crushed",
+    "◆+■ is joined, and moves as one until it's crushed. In a heap it's underlined.",
+    `A picker's "◆ ≥ 8 cm" means over half glass by weight and at least 8 cm long.`,
+    "Crushing breaks glass into three 2 cm shards, and halves other lengths.",
+    "Strays are red. A day gets ✓ for reaching its goal, and ★ for the record.",
+    "Press Enter to play",
+  ]
+
+  expect Machine.picker(:glass).label() == "◆ ≥ 8 cm"
+}
