@@ -17,8 +17,9 @@ const time_to_stop = 5s
 
 // Takes over the terminal, runs the view until it ends, and then puts the terminal back.
 fn run_on_screen(edit app: App) -> ui.Ending {
-  // The game has no Alt keys, so Esc and a quick second key are two keys.
-  options = ui.Options { uses_alt: false }
+  // The game has no Alt keys, so Esc and a quick second key are two keys. It has no use for the
+  // mouse, and asking for that would stop the player from selecting text.
+  options = ui.Options { uses_alt: false, uses_mouse: false }
   (ending, received) = terminal.full_screen(time_to_stop, screen => with ScreenIo = screen.io() {
     ui.run(edit app, options, (edit draft, edit provider) => with ui.View = edit provider {
       // `ui.with_size` hears of a resize a pass late, which would let a beat of the belt slip by.

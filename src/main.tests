@@ -92,6 +92,15 @@ test "a belt that ran two steps before the window shrank runs on from there five
   expect main() == 0 and last_frame().text() == screen_after(" ".repeat(2 + beats))
 }
 
+test "the game never asks the terminal to report the mouse, even after a resize or Ctrl-Z" {
+  resize_after(1020ms, 79, 24)
+  resize_after(1040ms, 80, 24)
+  _ = terminal_after("\r\x1a\x0cef\r?")
+  for mode in [9, 1000, 1001, 1002, 1003, 1005, 1006, 1015, 1016] {
+    expect not Stdout.out.contains("\x1b[?{mode}h")
+  }
+}
+
 const letter_keys = "123456x+=-bernpfm? \r\x7f"
 const long_keys = [up, down, left, right, "\x1b[3~"]
 
