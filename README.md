@@ -74,12 +74,28 @@ The proofs are about the game's state, and stop short of the screen. None of the
   moves a stop at a time along its own trail. (src/inquiry.stet)
 - A bin is judged spoiled only if the morning is over and the bin earns nothing. It's judged pure
   enough just when it meets its buyer's purity. (src/inquiry.stet)
+- Each piece that's found for a pad is one that the machines really bring there from the cart, in that
+  condition. The pad's list has each kind that was found just once, with its count and what that
+  pad's machine does to it. (src/morning.stet, src/listing.stet)
+- A list's pages, one after another, are the whole list. One of ten kinds or fewer is a single page,
+  and a longer one has at most nine to a page. Turning the page goes to the next, or from the last to
+  the first, and changes nothing else. The list is on its first page after the cursor has moved, the
+  day has changed or what's listed has changed. (src/listing.stet, src/app.stet)
+- When the view is told that the window is under 80 by 24, no key or beat changes the game.
+  (src/view.stet)
 
 ## What's only tested
 - That a machine's test is the one that its label and its rule display, and that the reason it gives
   in a trail is true. Every notch of every dial is tried, with pieces on both sides of its limit.
 - That a dial turns the machine at the cursor, and that a changed line gets that day's cartload.
 - That the belts lead to the right places, against a plain model.
+- That every piece that reaches a pad is found, and found once, against that model and against the
+  morning's trails. The order of a list, and a bin's entries, are only tested too.
+- That a list keeps its page when nothing in it changes, and that `m` does nothing in the help or
+  while following a stray.
+- That the view is told the window's real size, that keys pressed in a small window aren't kept for
+  later, and that the belt then runs on. (src/view.tests, src/main.tests)
+- That the help fits 80 by 24, and that the game never asks for the mouse.
 - That each day's record can be reached and can't be beaten, and that its starting line misses the
   goal. A search covers every way to set out the day's machines, dials and bins, and skips only those
   that have too little left to sell. It uses the game's machines and buyers, but moves whole piles at
@@ -88,12 +104,12 @@ The proofs are about the game's state, and stop short of the screen. None of the
 - That each purity shown while following a stray is true of the step at the top of the screen, or of
   the moment that its sentence names, and that the sentence words its judgement rightly.
 - That the screen tells the truth. On random lines for every day, the tests read off the pads, belts,
-  heaps, weights, purities, payments, headings, lists, forecasts and trails, and compare them with the
-  line and its pieces. (src/board.tests, src/panel.tests, src/trail.tests)
+  heaps, weights, purities, payments, headings, each page of a list, forecasts and trails, and
+  compare them with the line and its pieces. (src/board.tests, src/panel.tests, src/trail.tests)
 - That only the strays in a heap are red, with 16 colours, 256 or more. (src/board.tests)
 - The keys, however quickly they arrive, and the marks for days that are won, even at a tie with the
   goal. test/run.stet also plays two days on the built program.
 
 ## What's checked as it runs
-- That a dial is on one of its notches when it's turned, and any index or sum that the compiler
-  hasn't shown to be in range.
+- That a dial is on one of its notches when it's turned, that a list has the page that's drawn, and
+  any index or sum that the compiler hasn't shown to be in range.

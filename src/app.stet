@@ -22,6 +22,16 @@ pub type App {
 }
   claim @day < week.size and @mornings.size == week.size and @best.size == week.size
 
+  // The page is one that the list has, and only the first is shown of a list that has just changed.
+  claim @page == 0 or @page < listing.page_count(listing.entries(@mornings[@day], @cursor).size)
+  claim every method {
+    @page == 0
+      or (@day == old @day
+        and @cursor == old @cursor
+        and listing.entries(@mornings[@day], @cursor)
+          == listing.entries((old @mornings)[@day], @cursor))
+  }
+
   // Whatever the player does, a day's best can only rise, to what its finished morning has earned.
   claim every method {
     every day, was in old @best {
@@ -47,7 +57,12 @@ pub fn App.morning(self) -> read Morning { @mornings[@day] }
 pub fn App.listed(self) -> List<Entry> { listing.entries(@morning(), @cursor) }
 
 // After the last page comes the first.
-pub fn App.turn_page(edit self) { @page = (@page + 1) % listing.page_count(@listed().size) }
+pub fn App.turn_page(edit self) {
+  claim identical(self, App { ..old self, page: @page })
+  claim @page == if old @page + 1 < listing.page_count(@listed().size) { old @page + 1 } else { 0 }
+
+  @page = (@page + 1) % listing.page_count(@listed().size)
+}
 
 fn App.set_cursor(edit self, place: Place) {
   if place != @cursor { @page = 0 }
@@ -123,6 +138,11 @@ pub fn App.skip_to_end(edit self) {
     } else {
       @has_kept_score(old self)
     }
+
+    invariant @day == old @day and @cursor == old @cursor
+    invariant @page == 0
+      or listing.entries(@mornings[@day], @cursor)
+        == listing.entries((old @mornings)[@day], @cursor)
 
     @step()
   }

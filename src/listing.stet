@@ -23,6 +23,15 @@ pub fn entries(morning: Morning, place: Place) -> List<Entry> {
 // All that reaches this pad in a whole morning. This isn't given the step, so it's the same at
 // each.
 fn pad_entries(line: Line, delivery: [Piece], pad: Size) -> List<Entry> {
+  spec arrived = arrivals(line, delivery, pad)
+  claim every piece in arrived { result.any(entry => entry.piece == piece) }
+  claim every at, entry in result { result[..at].all(earlier => earlier.piece != entry.piece) }
+  claim every entry in result {
+    entry.count > 0
+      and entry.count == arrived.count(piece => piece == entry.piece)
+      and entry.mark == :verdict(line.verdict(pad, entry.piece))
+  }
+
   pieces =
     arrivals(line, delivery, pad).sorted_by(piece => (Int(piece.parts[0].material), piece.grams()))
   tally(pieces).map(((piece, count)) => {
@@ -42,6 +51,12 @@ fn bin_entries(morning: Morning, bin: Size) -> List<Entry> {
 
 // Counts the pieces that are alike, in the order that they first appear.
 fn tally(pieces: [Piece]) -> List<(Piece, Int)> {
+  claim every piece in pieces { result.any(kind => kind.0 == piece) }
+  claim every at, kind in result { result[..at].all(earlier => earlier.0 != kind.0) }
+  claim every kind in result {
+    kind.1 > 0 and kind.1 == pieces.count(piece => piece == kind.0)
+  }
+
   var counts = Map<Piece, Int>()
   for piece in pieces { counts.increment(piece) }
   counts.map((piece, count) => (piece, count))
@@ -59,8 +74,24 @@ pub fn page_count(kinds: Size) -> Size {
 
 pub fn page(all: [Entry], number: Size) -> Page {
   require number < page_count(all.size)
+  claim if all.size <= 10 { result.entries == all } else { 1 <= result.entries.size <= 9 }
 
   room = if page_count(all.size) == 1 { places_on_page } else { places_on_page - 1 }
   end = min((number + 1) * room, all.size)
   Page { entries: copy all[number * room..end], kinds_after: all.size - end }
+}
+
+// Read one after another, the pages are the whole list, with nothing left out or shown twice.
+pub proof fn pages_make_the_list(all: [Entry]) {
+  claim range_list(0, page_count(all.size)).flat_map(number => page(all, number).entries) == all
+
+  if all.size > 10 { first_pages(all, page_count(all.size)) }
+}
+
+proof fn first_pages(all: [Entry], count: Size) {
+  require all.size > 10, count <= page_count(all.size)
+  claim range_list(0, count).flat_map(number => page(all, number).entries)
+    == all[..min(count * 9, all.size)]
+
+  if count > 0 { first_pages(all, count - 1) }
 }

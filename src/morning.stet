@@ -148,13 +148,27 @@ pub fn Morning.pieces_at(self, place: Place) -> List<Piece> {
 // Every piece that reaches this pad in a whole morning, as it is when it gets there. Nothing waits
 // on a pad, so each is seen there at just one step.
 pub fn arrivals(line: Line, delivery: [Piece], pad: Size) -> List<Piece> {
+  claim terminates
+  claim every piece in result { can_reach(line, delivery, pad, piece) }
+
   var morning = Morning.new(line, copy delivery), pieces = List<Piece>()
   while not morning.is_over() {
+    decreases morning.most_steps_left()
+    invariant morning.line == line and morning.delivery == delivery
+    invariant every piece in pieces { can_reach(line, delivery, pad, piece) }
+
     morning.step()
     pieces.append(morning.pieces_at(:pad(pad)))
   }
 
   pieces
+}
+
+// Whether the machines bring this piece from the cart to this pad, in just this condition.
+pub spec fn can_reach(line: Line, delivery: [Piece], pad: Size, piece: Piece) -> Bool {
+  any load: Load {
+    has_true_trail(line, delivery, load) and load.now.place == :pad(pad) and load.now.piece == piece
+  }
 }
 
 pub spec fn Morning.grams_at(self, place: Place) -> Int {

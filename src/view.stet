@@ -33,6 +33,9 @@ const inquiry_hints = [
 
 // This runs again after every key or timer, so the state only changes inside a handler.
 pub fn show(edit app: App, window: (Int, Int)) {
+  // Nothing in the game changes while the window is too small to show it.
+  claim if window.0 < 80 or window.1 < 24 { identical(app, old app) }
+
   if ui.is_pressed(:char('q')) { ui.quit() }
 
   (spare_columns, spare_rows) = (window.0 - page_width, window.1 - page_height)
