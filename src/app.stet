@@ -139,7 +139,6 @@ pub fn App.skip_to_end(edit self) {
       @has_kept_score(old self)
     }
 
-    invariant @day == old @day and @cursor == old @cursor
     invariant @page == 0
       or listing.entries(@mornings[@day], @cursor)
         == listing.entries((old @mornings)[@day], @cursor)

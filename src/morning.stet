@@ -154,7 +154,6 @@ pub fn arrivals(line: Line, delivery: [Piece], pad: Size) -> List<Piece> {
   var morning = Morning.new(line, copy delivery), pieces = List<Piece>()
   while not morning.is_over() {
     decreases morning.most_steps_left()
-    invariant morning.line == line and morning.delivery == delivery
     invariant every piece in pieces { can_reach(line, delivery, pad, piece) }
 
     morning.step()
