@@ -22,9 +22,15 @@
     that piece.
 15. A list's pages together show each of its kinds exactly once.
 16. Nothing in the game changes while the window is too small to show it.
+17. A day's best, and so its ✓ or ★, is just what its best line earns, whatever the saved file holds.
+18. Quitting and starting again gives back every line and every best exactly, unless the game said
+    that it couldn't save.
+19. Undoing a change gives back exactly the line that stood before it.
+20. Killing the game loses at most the change under way, and never leaves half a file.
+21. A file that's refused is left as it was, and no two games use one file at once.
 
 ## Other rules that a player would notice
-- Nothing is saved, and every day is open from the start.
+- Every day is open from the start.
 - Changing a machine, a dial or a bin puts all the rubbish back in the cart.
 - The coins at the top are what the bins would earn at that step, so they can pass the goal and fall.
 - A day is won only when its morning has run to the end. A later, worse run doesn't take that away.
@@ -61,3 +67,27 @@
   least 8 cm long.
 - The game never asks the terminal to report the mouse, so text can be selected as usual. The wheel
   may act as the arrows.
+- A line is the machine on each pad, the buyer of each bin, and every dial, even of a machine that's
+  off the belt. A key that leaves the line as it was isn't a change.
+- A day's best line is the first whose finished morning earned the day's best. A tie keeps the earlier
+  line, and 0¢ doesn't count. A finished morning that earns less adds to its message, as in "Your
+  best is 30¢: press t for that line."
+- `t` brings back the day's best line, and `s` the line that it starts with in a new game. `u` undoes
+  the day's last change, even one by `s` or `t`, and goes back as far as the start of this sitting.
+  Each day has its own history, and an undo can't be undone.
+- Those three stop the belt, put the rubbish back in the cart and leave the cursor and every best
+  alone. They do nothing at all if there's nothing to change, in the help or while following a stray.
+- The day being looked at, and each day's line and best line, are saved whenever one of them changes.
+  Until the first change there's no file, so the next start is still a new game.
+- A saved game opens on its day, without the help, with the cursor on pad A, every morning at step 0
+  and nothing to undo.
+- The game refuses to start if the file can't be read, is empty or cut short, isn't a save, or holds
+  a day or a line that the player couldn't have reached. A best line that earns nothing is one of
+  those. It also refuses if it can't save there, or if another game is using the file, even through
+  a symbolic link. It exits with 1 before taking the screen, and its message names the file, says
+  what's wrong and mentions `--save`.
+- An empty XDG_STATE_HOME counts as unset. With no HOME either, the game asks for `--save`.
+- Missing folders are made at the start. If the folder is removed during play, saves fail.
+- After a save fails, play goes on, and "Not saved" shows on every page until a later one works. Each
+  change tries again, and so does `q`. If that fails too, the game restores the terminal, says why
+  and exits with 1. Ctrl-C and signals also try once more and say why, but keep their own status.
