@@ -16,11 +16,13 @@ pub type App {
   pub is_showing_help: Bool = true,
   pub inquiry: Inquiry? = none,
 
-  // Both have an entry for each day. `best` only counts mornings that ran to their end.
+  // These have an entry for each day. `best` only counts mornings that ran to their end.
   mornings: List<Morning>,
   pub readonly best: List<Int>,
+  best_lines: List<Line?>,  // the first to earn `best`, unless that's 0
 }
   claim @day < week.size and @mornings.size == week.size and @best.size == week.size
+  claim @best_lines.size == week.size
 
   // The page is one that the list has, and only the first is shown of a list that has just changed.
   claim @page == 0 or @page < listing.page_count(listing.entries(@mornings[@day], @cursor).size)
@@ -47,6 +49,7 @@ pub fn App.new() -> App {
   App {
     mornings: week.map(day => Morning.new(day.line, day.delivery)),
     best: List.filled(week.size, 0),
+    best_lines: List.filled(week.size, none),
   }
 }
 
@@ -107,7 +110,11 @@ pub fn App.tick(edit self) {
   @set_morning(next)
   if @morning().is_over() {
     @is_running = false
-    @best[@day] = max(@best[@day], @morning().earnings())
+    earned = @morning().earnings()
+    if earned > @best[@day] {
+      @best[@day] = earned
+      @best_lines[@day] = @morning().line
+    }
   }
 }
 
@@ -179,6 +186,10 @@ pub fn App.turn_dial(edit self, turn: Turn) {
   var line = @morning().line
   if @cursor is :pad(pad) { line.turn_dial(pad, turn) }
   @rebuild(line)
+}
+
+pub fn App.bring_back_best_line(edit self) {
+  if @best_lines[@day] is some(line) { @rebuild(line) }
 }
 
 // A whole morning goes down one line, so a change puts the rubbish back in the cart.

@@ -15,7 +15,7 @@ const list_row = 16
 const list_rows = listing.places_on_page / 2
 const message_row = 21
 
-pub fn draw(edit frame: Frame, day: Day, morning: Morning, cursor: Place, page: Size) {
+pub fn draw(edit frame: Frame, day: Day, morning: Morning, best: Int, cursor: Place, page: Size) {
   line = morning.line
   frame.put_row(1, choices_row, choices(line, cursor))
   paint.heading(edit frame, heading_row, match cursor {
@@ -28,7 +28,7 @@ pub fn draw(edit frame: Frame, day: Day, morning: Morning, cursor: Place, page: 
     :bin(_) => "Nothing has landed here."
   })
 
-  paint.paragraph(edit frame, message_row, message(day, morning))
+  paint.paragraph(edit frame, message_row, message(day, morning) + reminder(morning, best))
 }
 
 fn entry_mark(mark: Mark) -> Run {
@@ -82,6 +82,11 @@ fn message(day: Day, morning: Morning) -> List<Run> {
       run(" Press f to follow a stray piece backward."),
     ]
   }
+}
+
+fn reminder(morning: Morning, best: Int) -> List<Run> {
+  if not morning.is_over() or morning.earnings() >= best { return [] }
+  [run(" Your best is {best}¢: press t for that line.")]
 }
 
 // Says what each pad is about to do.

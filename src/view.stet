@@ -83,6 +83,7 @@ fn line_keys(edit app: App) {
   if ui.is_pressed(:char('x')) or ui.is_pressed(:delete) { app.clear() }
   if ui.is_pressed(:char('+')) or ui.is_pressed(:char('=')) { app.turn_dial(:up) }
   if ui.is_pressed(:char('-')) { app.turn_dial(:down) }
+  if ui.is_pressed(:char('t')) { app.bring_back_best_line() }
   if ui.is_pressed(:char('m')) { app.turn_page() }
 }
 
@@ -125,7 +126,7 @@ fn page(app: App) -> Frame {
   } else {
     draw_header(edit frame, app, app.morning())
     board.draw(edit frame, app.morning(), app.cursor, followed: none)
-    panel.draw(edit frame, app.today(), app.morning(), app.cursor, app.page)
+    panel.draw(edit frame, app.today(), app.morning(), app.best[app.day], app.cursor, app.page)
     draw_keys(edit frame, line_hints)
   }
 

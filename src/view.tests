@@ -470,7 +470,14 @@ test "each day keeps its own line, step and best morning, whatever is pressed" (
     expect player.app.morning() == mornings[day]
     if mornings[day].is_over() {
       best[day] = max(best[day], mornings[day].earnings())
-      expect message(screen) == expected_result(day, mornings[day].earnings())
+      earned = mornings[day].earnings()
+      reminder = if earned < best[day] {
+        " Your best is {best[day]}¢: press t for that line."
+      } else {
+        ""
+      }
+
+      expect message(screen) == expected_result(day, earned) + reminder
     }
 
     marks = List.filled_by(week.size, at => {
@@ -527,4 +534,25 @@ test "the spare keys do what the listed ones do" {
   )
 
   expect screen_after(keys.0) == screen_after(keys.1)
+}
+
+test "a morning that earns less than the best says so, and t brings that line back" {
+  var player = Player.new()
+  expect message(player.press("{monday_solution}e{up}xe"))
+    == "0¢ is 30¢ short of the goal. Press f to follow a stray piece backward. Your best is 30¢: press t for that line."
+  expect not player.press("b").contains("Your best")
+  expect player.press("t") == screen_after("{monday_solution}er{up}")
+}
+
+test "a tie keeps the earlier line, and t leaves the cursor where it is" {
+  var player = Player.new()
+  screen = player.press("{monday_solution}e{up}{right}+e")
+  expect screen.contains("< 10 cm")
+  expect message(screen) == "30¢! Nobody in the village has done better. Press n for another day."
+  expect player.press("t").contains("B Sieve drops what is under 5 cm")
+}
+
+test "a line that earns nothing, or hasn't run to its end, isn't a best line" {
+  keys: Text = each("x{right}xe1", "{monday_solution}{" ".repeat(11)}{up}x ")
+  expect screen_after("{keys}t") == screen_after(keys)
 }
