@@ -20,9 +20,13 @@ pub type App {
   mornings: List<Morning>,
   pub readonly best: List<Int>,
   best_lines: List<Line?>,  // the first to earn `best`, unless that's 0
+
+  // The line that stood before each change, oldest first. The game is copied at every key, so these
+  // are shared.
+  earlier_lines: List<List<Frozen<Line>>>,
 }
   claim @day < week.size and @mornings.size == week.size and @best.size == week.size
-  claim @best_lines.size == week.size
+  claim @best_lines.size == week.size and @earlier_lines.size == week.size
 
   // The page is one that the list has, and only the first is shown of a list that has just changed.
   claim @page == 0 or @page < listing.page_count(listing.entries(@mornings[@day], @cursor).size)
@@ -50,6 +54,7 @@ pub fn App.new() -> App {
     mornings: week.map(day => Morning.new(day.line, day.delivery)),
     best: List.filled(week.size, 0),
     best_lines: List.filled(week.size, none),
+    earlier_lines: List.filled(week.size, []),
   }
 }
 
@@ -173,28 +178,39 @@ pub fn App.move_cursor(edit self, direction: Direction) {
 pub fn App.put(edit self, choice: Size) {
   var line = @morning().line
   if choice < line.choice_count(@cursor) { line.put(@cursor, choice) }
-  @rebuild(line)
+  @change_line(line)
 }
 
 pub fn App.clear(edit self) {
   var line = @morning().line
   line.clear(@cursor)
-  @rebuild(line)
+  @change_line(line)
 }
 
 pub fn App.turn_dial(edit self, turn: Turn) {
   var line = @morning().line
   if @cursor is :pad(pad) { line.turn_dial(pad, turn) }
-  @rebuild(line)
+  @change_line(line)
 }
 
 pub fn App.bring_back_best_line(edit self) {
-  if @best_lines[@day] is some(line) { @rebuild(line) }
+  if @best_lines[@day] is some(line) { @change_line(line) }
+}
+
+pub fn App.bring_back_starting_line(edit self) { @change_line(@today().line) }
+
+pub fn App.undo(edit self) {
+  if @earlier_lines[@day].pop() is some(line) { @rebuild(line.value) }
+}
+
+fn App.change_line(edit self, take line: Line) {
+  if line == @morning().line { return }
+  @earlier_lines[@day].push(Frozen.of(@morning().line))
+  @rebuild(line)
 }
 
 // A whole morning goes down one line, so a change puts the rubbish back in the cart.
 fn App.rebuild(edit self, take line: Line) {
-  if line == @morning().line { return }
   @is_running = false
   @set_morning(Morning.new(line, @today().delivery))
 }

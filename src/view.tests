@@ -1,3 +1,4 @@
+import ./line { Line }
 import ./playing { Player, down, left, message, right, screen_after, sunday_solution, up }
 
 test "the machines show their tests, and the bins the purity that they need" {
@@ -555,4 +556,114 @@ test "a tie keeps the earlier line, and t leaves the cursor where it is" {
 test "a line that earns nothing, or hasn't run to its end, isn't a best line" {
   keys: Text = each("x{right}xe1", "{monday_solution}{" ".repeat(11)}{up}x ")
   expect screen_after("{keys}t") == screen_after(keys)
+}
+
+test "a win that's short of the best has room to say both" {
+  expect message(screen_after("nnn{thursday_win}esnp{thursday_tie}e"))
+    == "60¢ wins the day. Press n for another, or try for the record of 66¢. Your best is 64¢: press t for that line."
+}
+
+test "s brings back the starting line, and keeps the best" {
+  expect message(screen_after("{monday_solution}e{up}{right}+etse"))
+    == "24¢ is 6¢ short of the goal. Press f to follow a stray piece backward. Your best is 30¢: press t for that line."
+  expect screen_after("+x{right}+{down}x s") == screen_after("{right}{down}")
+}
+
+fn Player.line(self) -> read Line { @app.morning().line }
+
+fn line_after(keys: Str) -> Line {
+  var player = Player.new()
+  _ = player.press(keys)
+  player.line()
+}
+
+test "u goes back a change at a time, even through t, and the star stays" {
+  var player = Player.new()
+  _ = player.press("{monday_solution}e{up}xet")
+  for keys in ["{monday_solution}{up}x", monday_solution, "2", "", ""] {
+    screen = player.press("u")
+    expect player.line() == line_after(keys)
+    expect screen.contains("step 0 ") and screen.contains("★TWTFSS")
+  }
+}
+
+test "each day has its own history" {
+  var player = Player.new()
+  expect player.press("+x1nxpu").contains("Pad A is empty")
+  expect player.press("n").contains("Pad A is empty")
+  expect player.press("uu") == screen_after("n")
+  expect player.press("pu1").contains("under 10 cm")
+}
+
+test "with nothing to change, s, t and u don't even stop the belt" {
+  expect screen_after("   1stu") == screen_after("   ")
+
+  var player = Player.new()
+  _ = player.press(each("   \r", "e\r", "xu \r"))
+  before = copy player.app
+  _ = player.press("stu")
+  expect player.app == before and player.app.is_running
+}
+
+test "s, t and u stop the belt and fill the cart, but leave the cursor" {
+  var player = Player.new()
+  _ = player.press("{monday_solution}ex  \r")
+  screen = player.press(each("s", "t", "u"))
+  expect screen.contains("step 0 ") and not player.app.is_running and player.app.cursor == :bin(0)
+}
+
+test "s, t and u do nothing while following a stray, in the help or in a small window" {
+  var player = Player.new()
+  _ = player.press("{monday_solution}e{up}xe")
+  match each(0..3) {
+    0 => expect player.press("f").contains("Stray 1")
+    1 => expect player.press("?").contains("Press Enter to play")
+    else => player.resize((79, 24))
+  }
+
+  before = copy player.app
+  _ = player.press(each("s", "t", "u"))
+  expect player.app == before
+}
+
+type Move = tinker(u8) | finish | other_day | best | start | undo
+type Moves = List<Move> where it.size <= 40
+
+// What a player with a perfect memory knows of one day. Her present line is the last of `lines`.
+data Diary { lines: List<Line>, best: Int = 0, best_line: Line? = none }
+
+test "s, t and u give the lines that a player with a perfect memory would set out" (moves: Moves) {
+  var player = Player.new(), diaries = week.map(day => Diary { lines: [day.line] })
+  _ = player.press("n".repeat(each(0..week.size)))
+  for move in moves {
+    _ = player.press(match move {
+      :tinker(key) => change_keys[key % change_keys.size]
+      :finish => "e"
+      :other_day => if player.app.day % 2 == 0 { "n" } else { "p" }
+      :best => "t"
+      :start => "s"
+      :undo => "u"
+    })
+
+    day = player.app.day
+    edit diary = diaries[day]
+    var line = copy diary.lines[diary.lines.size - 1]
+    match move {
+      :tinker(_) => line = player.line()
+      :best => line = diary.best_line else line
+      :start => line = week[day].line
+      :other_day => {}
+      :undo => {
+        diary.lines.truncate(max(diary.lines.size - 1, 1))
+        line = diary.lines[diary.lines.size - 1]
+      }
+      :finish => {
+        earned = ended(Morning.new(line, week[day].delivery)).earnings()
+        if earned > diary.best { (diary.best, diary.best_line) = (earned, line) }
+      }
+    }
+
+    if diary.lines.last() != line { diary.lines.push(line) }
+    expect player.line() == line and player.app.best == diaries.map(kept => kept.best)
+  }
 }
