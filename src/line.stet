@@ -40,6 +40,26 @@ pub fn Line.new(take belt: Belt, take machines: List<Machine>, bins: [Buyer?]) -
   line
 }
 
+// All that the player can change of a line. Nothing has checked it, since it may come from a file.
+pub data Layout { machines: List<Machine>, pads: List<Size?>, bins: List<Size?> }
+
+pub fn Line.layout(self) -> Layout {
+  Layout { machines: @machines, pads: @pads.held, bins: @bins.held }
+}
+
+// This is none unless a player could get there from this line.
+pub fn Line.rearranged(self, layout: Layout) -> Line? {
+  if layout.pads.size != @pads.held.size or layout.bins.size != @bins.held.size { return none }
+  if layout.machines.size != @machines.size { return none }
+  for at, machine in @machines {
+    if not machine.can_turn_to(layout.machines[at]) { return none }
+  }
+
+  pads = try Slots.of(layout.pads, @machines.size)
+  bins = try Slots.of(layout.bins, @buyers.size)
+  Line { ..self, machines: layout.machines, pads, bins }
+}
+
 pub fn Line.machine_at(self, pad: Size) -> Machine? { @machines.get(try try @pads.held.get(pad)) }
 
 pub fn Line.verdict(self, pad: Size, piece: Piece) -> Verdict {

@@ -31,3 +31,32 @@ test "a buyer's bin leaves its old chute when it's moved" {
   line.clear(:bin(2))
   expect line.buyer_at(2) is none
 }
+
+test "a line is rearranged to any layout that a player could set out" {
+  var line = two_pads()
+  line.turn_dial(0, :down)
+  line.put(:pad(0), 2)
+  line.clear(:pad(1))
+  line.put(:bin(0), 0)
+  expect two_pads().rearranged(line.layout()) == line
+}
+
+test "a line isn't rearranged to a layout that no player could set out" {
+  real = two_pads().layout()
+  layout = each(
+    Layout { ..real, pads: [0, 0] },
+    Layout { ..real, pads: [0, 3] },
+    Layout { ..real, pads: [0] },
+    Layout { ..real, pads: [0, 1, 2] },
+    Layout { ..real, bins: [0, none, 0] },
+    Layout { ..real, bins: [1, none, none] },
+    Layout { ..real, bins: [none, 0] },
+    Layout { ..real, machines: [:sieve(7), :magnet(5), :blower(20)] },
+    Layout { ..real, machines: [:sieve(5), :magnet(5), :blower(25)] },
+    Layout { ..real, machines: [:magnet(5), :sieve(5), :blower(20)] },
+    Layout { ..real, machines: [:sieve(5), :magnet(5)] },
+    Layout { ..real, machines: real.machines + [Machine.crusher(5)] },
+  )
+
+  expect two_pads().rearranged(layout) is none
+}

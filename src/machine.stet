@@ -111,6 +111,18 @@ pub fn Machine.turned(self, turn: Turn) -> Machine {
   }
 }
 
+// Whether turning this machine's dial can make it into the other.
+pub fn Machine.can_turn_to(self, other: Machine) -> Bool {
+  match (self, other) {
+    (:magnet(_), :magnet(min_steel)) => magnet_dial.has(min_steel)
+    (:sieve(_), :sieve(hole)) => sieve_dial.has(hole)
+    (:blower(_), :blower(lift)) => blower_dial.has(lift)
+    (:picker(_), :picker(_)) => true
+    (:crusher(_), :crusher(gap)) => crusher_dial.has(gap)
+    else => false
+  }
+}
+
 fn next_notch<T: Equal + Copy>(dial: [T], setting: T, turn: Turn) -> T {
   at = dial.find(setting) else panic("a machine's setting is always a notch on its dial")
   dial[(at + turn.notches).floor_mod(dial.size)]

@@ -175,3 +175,16 @@ test "a finding gives the reason for the verdict" {
   expect Machine.picker(:steel).finding(jar) == "isn't steel"
   expect Machine.picker(:glass).finding(lump(:glass, 66, 2)) == "too small to grab"
 }
+
+test "a machine can be turned to just the settings that its dial goes through" {
+  start: Machine = each(:magnet(5), :sieve(5), :blower(20), :picker(:glass), :crusher(5))
+  var reached: List<Machine> = [start]
+  var others = Material.all.map(material => Machine.picker(material))
+  for at in 0..6 { reached.push(reached[at].turned(:up)) }
+  for setting in 1..=100 { others.push(:magnet(setting)) }
+  for setting in 1..=1000 {
+    others.extend([:sieve(setting), :blower(setting), :crusher(setting)])
+  }
+
+  for other in others { expect start.can_turn_to(other) == reached.has(other) }
+}

@@ -11,6 +11,15 @@ pub type Slots { pub readonly held: List<Size?> }
 
 pub fn Slots.empty(count: Size) -> Slots { Slots { held: List.filled(count, none) } }
 
+// This is none if something is in two slots, or isn't one of the first `things`.
+pub fn Slots.of(held: [Size?], things: Size) -> Slots? {
+  for slot, content in held {
+    if content is some(thing) and (thing >= things or held[..slot].has(thing)) { return none }
+  }
+
+  Slots { held: copy held }
+}
+
 pub fn Slots.find(self, thing: Size) -> Size? { @held.find(thing) }
 
 // If the thing was in another slot, it trades places with whatever is in this one.
