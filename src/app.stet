@@ -7,6 +7,7 @@ import ./line { Line }
 import ./listing { Entry }
 import ./machine { Turn }
 import ./morning { Morning }
+import ./progress { DayProgress, Flaw, Progress }
 
 pub type App {
   pub readonly day: Size = 0,
@@ -56,6 +57,38 @@ pub fn App.new() -> App {
     best_lines: List.filled(week.size, none),
     earlier_lines: List.filled(week.size, []),
   }
+}
+
+pub fn App.progress(self) -> Progress {
+  days = List.filled_by(week.size, day => {
+    best_line = @best_lines[day].map(line => line.layout())
+    DayProgress { line: @mornings[day].line.layout(), best_line }
+  })
+
+  Progress { day: @day, days }
+}
+
+// Fails with a Flaw unless a player could have made this progress.
+pub fn App.resume(saved: Progress) -> App {
+  if saved.day >= week.size or saved.days.size != week.size { fail Flaw.impossible_day }
+
+  var app = App { ..App.new(), day: saved.day, is_showing_help: false }
+  for index, day in week {
+    line = day.line.rearranged(saved.days[index].line) else fail Flaw.impossible_line
+    app.mornings[index] = Morning.new(line, day.delivery)
+
+    if saved.days[index].best_line is some(layout) {
+      best_line = day.line.rearranged(layout) else fail Flaw.impossible_line
+      var morning = Morning.new(best_line, day.delivery)
+      morning.finish()
+      earned = morning.earnings()
+      if earned <= 0 { fail Flaw.worthless_best }
+      app.best[index] = earned
+      app.best_lines[index] = best_line
+    }
+  }
+
+  app
 }
 
 pub fn App.today(self) -> read Day { week[@day] }
