@@ -4,13 +4,20 @@
 import cli
 import io
 import screen_io { ScreenIo }
+import settings
+import system
 import terminal
 import extra/term_ui as ui
 import ./app { App }
+import ./save_file
 import ./view
 
 // Down the Sorting Belt: a puzzle about ordering the machines of a recycling station.
-data Options is cli.Cli {}
+data Options {
+  save: cli.File?,  // keep the game in FILE, and not in the usual place
+}
+
+Options is cli.Cli { save as "--save FILE" }
 
 // How long the program has to finish after a signal such as SIGTERM.
 const time_to_stop = 5s
@@ -32,9 +39,33 @@ fn run_on_screen(edit app: App) -> ui.Ending {
   ending
 }
 
-fn main() -> u8 {
-  _ = cli.read<Options>("sorting-belt") catch e { return cli.report(e) }
-  var app = App.new()
+// Returns the folder that the game is saved in, and the file.
+fn save_place(options: Options) -> (Path, Path) {
+  if options.save is some(file) { return ("{file.setting().parent_folder()}", file.path()) }
+
+  folder = settings.path("XDG_STATE_HOME/sorting-belt")
+    else settings.path("HOME/.local/state/sorting-belt")
+    else fail settings.invalid("HOME", "it isn't set")
+  (folder, "{folder}/save")
+}
+
+fn complain(message: Str) -> u8 {
+  io.report(1, "sorting-belt: {system.unquoted_line(message)}")
+}
+
+pub fn main() -> u8 {
+  options = cli.read<Options>("sorting-belt") catch e { return cli.report(e) }
+  (folder, path) = save_place(options) catch e {
+    return complain(
+      "can't find ~/.local/state/sorting-belt/save: {e}. Name a file with --save FILE."
+    )
+  }
+
+  (_file, opened) = save_file.open(folder, path) catch refusal {
+    return complain("{path.display()}: {refusal.message()}. To use another file, pass --save FILE.")
+  }
+
+  var app = opened
   ending = run_on_screen(edit app) catch e {
     return io.report(1, "sorting-belt: can't use the terminal: {e}")
   }

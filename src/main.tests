@@ -1,11 +1,18 @@
 // These tests run the real main on a fake terminal. Time is simulated, so waiting takes no time.
 import sockets { FakeSignals }
-import system { FakeEnv, FakeLog, FakeStdin, FakeStdout }
+import system { FakeDisk, FakeEnv, FakeLog, FakeStdin, FakeStdout }
 import unix { FakeTerminal }
 import extra/tui { Frame, Pane }
 import ./playing { Player, down, is_red, left, right, screen_after, sunday_solution, up }
 
-with Env = FakeEnv.new(),
+fn env_with_home() -> FakeEnv {
+  var env = FakeEnv.new()
+  env.vars["HOME"] = "/home/ann"
+  env
+}
+
+with Env = env_with_home(),
+  Fs, Disk, FileInfo, FileControl = FakeDisk.new(),
   Log = FakeLog.new(),
   Signals = FakeSignals.new(),
   Stdin = FakeStdin { input: [], stays_open: true },
@@ -123,4 +130,9 @@ test "keys that arrive together do just what they'd do one at a time" (presses: 
   }
 
   expect terminal_after("\r{typed}").text() == player.look().text()
+}
+
+test "with no home, the game asks for a file" {
+  _ = Env.vars.swap_remove("HOME")
+  expect main() == 1 and Log.lines.any(line => line.contains("HOME") and line.contains("--save"))
 }
