@@ -9,7 +9,7 @@ import system
 import terminal
 import extra/term_ui as ui
 import ./app { App }
-import ./save_file
+import ./save_file { SaveFile, Saver }
 import ./view
 
 // Down the Sorting Belt: a puzzle about ordering the machines of a recycling station.
@@ -22,15 +22,20 @@ Options is cli.Cli { save as "--save FILE" }
 // How long the program has to finish after a signal such as SIGTERM.
 const time_to_stop = 5s
 
+data Sitting { app: App, saver: Saver }
+
 // Takes over the terminal, runs the view until it ends, and then puts the terminal back.
-fn run_on_screen(edit app: App) -> ui.Ending {
+fn run_on_screen(edit sitting: Sitting, file: SaveFile) -> ui.Ending {
   // The game has no Alt keys, so Esc and a quick second key are two keys. It has no use for the
   // mouse, and asking for that would stop the player from selecting text.
   options = ui.Options { uses_alt: false, uses_mouse: false }
   (ending, received) = terminal.full_screen(time_to_stop, screen => with ScreenIo = screen.io() {
-    ui.run(edit app, options, (edit draft, edit provider) => with ui.View = edit provider {
+    ui.run(edit sitting, options, (edit draft, edit provider) => with ui.View = edit provider {
       // `ui.with_size` hears of a resize a pass late, which would let a beat of the belt slip by.
-      view.show(edit draft, ScreenIo.size())
+      view.show(edit draft.app, ScreenIo.size(), is_saved: draft.saver.failure is none)
+
+      // The view runs again before the screen is painted, so a failure shows at once.
+      draft.saver.save_if_changed(file, draft.app.progress())
     })
   })
 
@@ -61,13 +66,19 @@ pub fn main() -> u8 {
     )
   }
 
-  (_file, opened) = save_file.open(folder, path) catch refusal {
+  (file, app) = save_file.open(folder, path) catch refusal {
     return complain("{path.display()}: {refusal.message()}. To use another file, pass --save FILE.")
   }
 
-  var app = opened
-  ending = run_on_screen(edit app) catch e {
+  var sitting = Sitting { saver: Saver.new(app.progress()), app }
+  ending = run_on_screen(edit sitting, file) catch e {
     return io.report(1, "sorting-belt: can't use the terminal: {e}")
+  }
+
+  sitting.saver.save_if_behind(file, sitting.app.progress())
+  if sitting.saver.failure is some(e) {
+    status = complain("{path.display()}: couldn't save your latest changes: {e.reason}")
+    if ending is :quit { return status }
   }
 
   match ending {

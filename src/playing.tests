@@ -14,7 +14,7 @@ pub const down = "\x1b[B"
 pub const right = "\x1b[C"
 pub const left = "\x1b[D"
 
-pub data Player { app: App, session: ui.Session, window: (Int, Int) }
+pub data Player { app: App, session: ui.Session, window: (Int, Int), is_saved: Bool = true }
 
 // Starts on Monday, past the opening page.
 pub fn Player.new(size: (Int, Int) = (80, 24)) -> Player {
@@ -29,9 +29,11 @@ pub fn Player.resize(edit self, size: (Int, Int)) {
 }
 
 pub fn Player.look(edit self) -> Frame {
-  window = @window
+  (window, is_saved) = (@window, @is_saved)
   edit app = @app
-  @session.render((edit provider) => with ui.View = edit provider { show(edit app, window) })
+  @session.render((edit provider) => with ui.View = edit provider {
+    show(edit app, window, is_saved)
+  })
 }
 
 // Returns the text on the screen once these keys are typed.

@@ -2,7 +2,7 @@
 import file_details
 import io
 import ./app { App }
-import ./progress { Flaw }
+import ./progress { Flaw, Progress }
 
 // No other game can use the file until this is dropped.
 pub type SaveFile { path: Path, lock: io.Lock }
@@ -64,4 +64,25 @@ fn SaveFile.read(self) -> List<u8>? {
     if e.reason is :missing { return none }
     fail if e.reason is :too_large { Refusal.flawed(:not_a_save) } else { Refusal.unreadable(e) }
   }
+}
+
+// What the latest save tried to write, and why it failed, if it did.
+pub type Saver { tried: Progress, pub readonly failure: io.Error? = none }
+
+// `opened` is the progress that the file already stands for.
+pub fn Saver.new(take opened: Progress) -> Saver { Saver { tried: opened } }
+
+pub fn Saver.save_if_changed(edit self, file: SaveFile, take latest: Progress) {
+  if latest != @tried { @save(file, latest) }
+}
+
+// This is for the end of a sitting, when there'll be no later change to try again with.
+pub fn Saver.save_if_behind(edit self, file: SaveFile, take latest: Progress) {
+  if latest != @tried or @failure is not none { @save(file, latest) }
+}
+
+fn Saver.save(edit self, file: SaveFile, take latest: Progress) {
+  @tried = latest
+  @failure = none
+  io.save(file.path, progress.encode(@tried)) catch e { @failure = e }
 }

@@ -1,8 +1,10 @@
 // These tests run whole games as processes, on a simulated machine whose disk outlasts them.
 import extra/tui { Pane }
-import server/scenarios { HostProcess, main_host, read_file, start_command, wait, write_file }
+import server/scenarios {
+  HostProcess, main_host, read_file, set_disk_fault, start_command, wait, write_file,
+}
 import ./main
-import ./playing { Player, right }
+import ./playing { Player, down, right, screen_after, sunday_solution }
 
 const usual_file = "/home/ann/.local/state/sorting-belt/save"
 
@@ -28,6 +30,18 @@ fn play(game: HostProcess, keys: Str) -> Text {
 fn quit(game: HostProcess) {
   game.type_text("q")
   expect game.wait_for_exit(1s) == 0
+}
+
+// Starts with no saved file, and leaves the help.
+fn new_game() -> HostProcess {
+  game = start_game()
+  _ = play(game, "\r")
+  game
+}
+
+fn restart(game: HostProcess) -> HostProcess {
+  quit(game)
+  start_game()
 }
 
 fn save_after(keys: Str) -> Text {
@@ -120,9 +134,11 @@ test "a file that's in use is refused by any name, until that game has ended" wi
     expect_refusal("--save games/mine", "games/mine", "another game is using it")
     expect_refusal("--save link", "link", "another game is using it")
     quit(start_game("--save games/yours"))
+    expect play(first, "\r+") == screen_after("+") and read_file("games/mine") == save_after("+")
 
     if is_killed { first.signal(:kill) } else { quit(first) }
-    quit(start_game("--save link"))
+    expect play(start_game("--save link"), "+") == screen_after("++")
+    expect read_file("games/mine") == save_after("++")
   })
 }
 
@@ -132,5 +148,132 @@ test "of several games that start at once, just one gets the file" with scenario
     wait(1s)
     expect games.count(game => game.exit_code() is none) == 1
     expect games.count(game => game.terminal_output().contains("another game is using it")) == 2
+  })
+}
+
+test "a line is kept, but not its step, and a morning that didn't end wins nothing" with scenarios {
+  on_a_machine(() => {
+    first = new_game()
+    expect play(first, "2{down}1{" ".repeat(11)}").contains("step 11 ")
+    game = restart(first)
+    expect play(game, "") == screen_after("2{down}1np")
+    expect play(game, "s") == screen_after("") and play(game, "t") == screen_after("")
+    expect play(game, "ue").contains("★TWTFSS")
+  })
+}
+
+test "the day, the lines and the wins outlast the game, however it ends" with scenarios {
+  ending = each(0..5)
+  on_a_machine(() => {
+    first = new_game()
+    expect play(first, "{sunday_solution}e").contains("131¢ goal")
+    last_screen = play(first, "snn+")
+    match ending {
+      0 => quit(first)
+      1 => first.type_text("\x03")
+      2 => first.signal(:kill)
+      3 => first.signal(:hup)
+      else => scenarios.power_loss()
+    }
+
+    wait(1s)
+    game = start_game()
+    expect play(game, "") == last_screen and play(game, "u") == last_screen
+    for text in ["Tuesday", "< 10 g", "MTWTFS★"] { expect last_screen.contains(text) }
+    expect play(game, "pp").contains("A Magnet") and play(game, "te").contains("131¢ goal")
+  })
+}
+
+test "a win by a running belt is saved with no key" with scenarios {
+  on_a_machine(() => {
+    first = new_game()
+    _ = play(first, "2{down}1\r")
+    wait(5s)
+    first.signal(:kill)
+    expect play(start_game(), "").contains("★TWTFSS")
+  })
+}
+
+test "the dial of a machine that's off the belt is kept" with scenarios {
+  on_a_machine(() => {
+    first = new_game()
+    _ = play(first, "+x")
+    game = restart(first)
+    expect play(game, "").contains("Pad A is empty")
+    expect play(game, "1").contains("A Sieve drops what is under 10 cm")
+    expect play(game, "nxpu").contains("Pad A is empty")
+      and play(game, "n").contains("Pad A is empty")
+  })
+}
+
+// The sieve is saved at 10 cm, and is then turned to 15 cm on a full disk.
+fn game_that_cannot_save() -> HostProcess {
+  game = new_game()
+  expect not play(game, "+").contains("Not saved")
+  set_disk_fault(:full)
+  screen = play(game, "+")
+  expect screen.contains("< 15 cm") and screen.contains("Not saved")
+  game
+}
+
+test "play goes on after a save fails, and the next that works clears the warning" with scenarios {
+  (key, turns): (Text, Text) = each(("+", "+++"), ("u", "+"))
+  on_a_machine(() => {
+    game = game_that_cannot_save()
+    expect play(game, " ").contains("Not saved")
+    set_disk_fault(:ok)
+    expect play(game, key) == screen_after(turns)
+    expect play(restart(game), "") == screen_after(turns)
+  })
+}
+
+test "q, Ctrl-C and a signal try once more to save" with scenarios {
+  key: Text? = each("q", "\x03", none)
+  on_a_machine(() => {
+    game = game_that_cannot_save()
+    set_disk_fault(:ok)
+    if key is some(typed) { game.type_text(typed) } else { game.signal(:term) }
+    expect game.wait_for_exit(1s) == if key == "q" { 0 } else if key is none { 143 } else { 130 }
+    expect play(start_game(), "") == screen_after("++")
+  })
+}
+
+test "if the last try fails too, the game says why once the terminal is back" with scenarios {
+  (key, status): (Text, Int) = each(("q", 1), ("\x03", 130))
+  on_a_machine(() => {
+    game = game_that_cannot_save()
+    game.type_text(key)
+    expect game.wait_for_exit(1s) == status
+    expect game.terminal_output().cut_text("\x1b[?1049l").1 is some(afterward)
+      and afterward.contains("{usual_file}: couldn't save your latest changes: the disk is full")
+
+    set_disk_fault(:ok)
+    expect play(start_game(), "") == screen_after("+")
+  })
+}
+
+test "whatever fails, at most the change under way is lost, and not in silence" with scenarios {
+  on_a_machine(() => {
+    game = new_game()
+    _ = play(game, "+")
+    var shown = ""
+    simulate(() => shown = play(game, "+"))
+    game.signal(:kill)
+    scenarios.power_loss()
+
+    again = play(start_game(), "")
+    expect again == screen_after("++")
+      or (again == screen_after("+") and shown != screen_after("++"))
+  })
+}
+
+test "whatever fails as a game starts, its save is left as it was" with scenarios {
+  saved = save_after("2{down}1e")
+  on_a_machine(() => {
+    quit(new_game())
+    write_file(usual_file, saved)
+    simulate(() => start_game().signal(:kill))
+    expect read_file(usual_file) == saved
+    expect play(start_game(), "").contains("★TWTFSS")
   })
 }

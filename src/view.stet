@@ -6,11 +6,15 @@ import ./board
 import ./days { week }
 import ./help
 import ./morning { Morning }
-import ./paint { chosen, faint, good, page_height, page_width, plain, run, strong }
+import ./paint { bad, chosen, faint, good, page_height, page_width, plain, run, strong }
 import ./panel
 import ./trail
 
 const beat = 250ms
+
+// Every page leaves the end of this row blank.
+const warning_row = 2
+const warning = "Not saved"
 
 const line_hints = [
   ("←↑↓→", "move"),
@@ -32,14 +36,14 @@ const inquiry_hints = [
 ]
 
 // This runs again after every key or timer, so the state only changes inside a handler.
-pub fn show(edit app: App, window: (Int, Int)) {
+pub fn show(edit app: App, window: (Int, Int), is_saved: Bool) {
   // Nothing in the game changes while the window is too small to show it.
   claim if window.0 < 80 or window.1 < 24 { identical(app, old app) }
 
   if ui.is_pressed(:char('q')) { ui.quit() }
 
   (spare_columns, spare_rows) = (window.0 - page_width, window.1 - page_height)
-  if spare_columns < 0 or spare_rows < 0 { return ask_for_room() }
+  if spare_columns < 0 or spare_rows < 0 { return ask_for_room(is_saved) }
 
   if app.is_showing_help {
     help_keys(edit app)
@@ -52,16 +56,17 @@ pub fn show(edit app: App, window: (Int, Int)) {
 
   if ui.is_pressed(:char('?')) { app.is_showing_help = not app.is_showing_help }
 
-  ui.canvas((edit frame) => frame.put_frame(spare_columns / 2, spare_rows / 2, page(app)))
+  ui.canvas((edit frame) => frame.put_frame(spare_columns / 2, spare_rows / 2, page(app, is_saved)))
 }
 
 // The game waits behind this. It gets no keys, and a running belt gets no beats.
-fn ask_for_room() {
+fn ask_for_room(is_saved: Bool) {
   // Without this, the library would still act on some keys, such as Ctrl-Z.
   ui.intercept_keys(event => event is not (:key(:char('q'), :plain) | :key(:char('c'), :ctrl)))
   ui.canvas((edit frame) => {
     frame.put(0, 0, "Please enlarge the window", plain)
     frame.put(0, 1, "to {page_width} by {page_height}, or press q.", plain)
+    if not is_saved { frame.put(0, warning_row, warning, bad) }
   })
 }
 
@@ -115,7 +120,7 @@ fn inquiry_keys(edit app: App) {
   if ui.is_pressed(:escape) or ui.is_pressed(:enter) { app.close_inquiry() }
 }
 
-fn page(app: App) -> Frame {
+fn page(app: App, is_saved: Bool) -> Frame {
   var frame = Frame.new((page_width, page_height))
   if app.is_showing_help {
     help.draw(edit frame)
@@ -130,6 +135,10 @@ fn page(app: App) -> Frame {
     board.draw(edit frame, app.morning(), app.cursor, followed: none)
     panel.draw(edit frame, app.today(), app.morning(), app.best[app.day], app.cursor, app.page)
     draw_keys(edit frame, line_hints)
+  }
+
+  if not is_saved {
+    paint.right_aligned(edit frame, page_width - 1, warning_row, [run(warning, bad)])
   }
 
   frame

@@ -667,3 +667,14 @@ test "s, t and u give the lines that a player with a perfect memory would set ou
     expect player.line() == line and player.app.best == diaries.map(kept => kept.best)
   }
 }
+
+test "the warning of a failed save shows on every page, and covers nothing" {
+  var player = Player.new()
+  _ = player.press("n".repeat(each(0..week.size)) + each("", "e", "ef", "?"))
+  if each(true, false) { player.resize((79, 24)) }
+  before = player.press("")
+  player.is_saved = false
+  after = player.press("")
+  expect after.count("Not saved") == 1 and not before.contains("Not saved")
+  expect after.replace("Not saved", "").words().list() == before.words().list()
+}
