@@ -10,15 +10,18 @@ const keys = [
   ("1-6", "put a machine or bin here"),
   ("x", "take it away"),
   ("+ -", "turn a machine's dial"),
-  ("n p", "next or previous day"),
+  ("u", "undo a change to the line"),
+  ("t", "bring back your best line"),
+  ("s", "bring back the starting line"),
   ("m", "turn a long list's page"),
-  ("q", "quit"),
   ("Space", "one step"),
   ("b", "one step back"),
   ("Enter", "run or pause"),
   ("e r", "go to the end or the start"),
   ("f", "follow a stray piece"),
+  ("n p", "next or previous day"),
   ("?", "this page"),
+  ("q", "quit"),
 ]
 
 const legend = [
@@ -46,10 +49,11 @@ pub fn draw(edit frame: Frame) {
   paint.paragraph(edit frame, 5, [run(story)])
 
   for at, (key, action) in keys {
-    (left, row) = (1 + at / 7 * middle, 9 + at % 7)
+    (left, row) = (1 + at / 8 * middle, 9 + at % 8)
     frame.put_row(left, row, [run(key.pad_end(7), strong), run(action)])
   }
 
-  for at, line in legend { frame.put_row(1, 17 + at, [run(line)]) }
-  paint.centred(edit frame, middle, page_height - 1, [run("Press Enter to play", strong)])
+  for at, line in legend { frame.put_row(1, 18 + at, [run(line)]) }
+  invitation = [run("The game is saved as you go. "), run("Press Enter to play", strong)]
+  paint.centred(edit frame, middle, page_height - 1, invitation)
 }

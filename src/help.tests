@@ -13,15 +13,16 @@ test "the whole help fits 80 by 24, with every key and the meaning of the picker
     "1-6 put a machine or bin here b one step back",
     "x take it away Enter run or pause",
     "+ - turn a machine's dial e r go to the end or the start",
-    "n p next or previous day f follow a stray piece",
-    "m turn a long list's page ? this page",
-    "q quit",
+    "u undo a change to the line f follow a stray piece",
+    "t bring back your best line n p next or previous day",
+    "s bring back the starting line ? this page",
+    "m turn a long list's page q quit",
     "↓ drops down the chute → rides on ✕ is crushed",
     "◆+■ is joined, and moves as one until it's crushed. In a heap it's underlined.",
     `A picker's "◆ ≥ 8 cm" means over half glass by weight and at least 8 cm long.`,
     "Crushing breaks glass into three 2 cm shards, and halves other lengths.",
     "Strays are red. A day gets ✓ for reaching its goal, and ★ for the record.",
-    "Press Enter to play",
+    "The game is saved as you go. Press Enter to play",
   ]
 
   expect Machine.picker(:glass).label() == "◆ ≥ 8 cm"
