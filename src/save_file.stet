@@ -18,7 +18,7 @@ pub fn Refusal.message(self) -> Text {
   }
 }
 
-// A save is about 2 KB. This keeps a huge file that's named by mistake out of memory.
+// A save is about 1 KB. This keeps a huge file that's named by mistake out of memory.
 const max_bytes = 1 << 20
 
 // Returns the game that's saved at `name`, which is in `folder`, or a new one if there's no file.

@@ -1,5 +1,6 @@
 // Types into the built program, PROGRAM, on a terminal of its own, and checks what it draws.
-// It plays Monday: a run, a look at a stray, and then the win. Then it wins Sunday.
+// It plays Monday: a run, a look at a stray, and then the win. Then it wins Sunday, kills
+// the game, and finds both wins in the next.
 import exec
 import net
 import settings
@@ -14,7 +15,7 @@ fn wait_for(terminal: net.Conn, edit screen: tui.Pane, text: Str) {
   }
 }
 
-fn main() {
+fn start() -> exec.Child {
   program = settings.program("PROGRAM") else panic("PROGRAM isn't set")
   options = exec.Start {
     input: :terminal,
@@ -26,7 +27,20 @@ fn main() {
   }
 
   :started(child) = exec.start(program, options) else panic("it didn't start")
-  terminal = Exec.stream(child, :input) else panic("it has no terminal")
+  child
+}
+
+fn exit_of(game: exec.Child) -> Int? {
+  terminal = Exec.stream(game, :input) else panic("it has no terminal")
+
+  // Read to the end, since it can't end while the terminal's buffer is full.
+  while tasks.limit_waits(10s, () => terminal.next()) is not none {}
+  if exec.wait_for_end(game) is :exited(code) { code } else { none }
+}
+
+fn main() {
+  first = start()
+  terminal = Exec.stream(first, :input) else panic("it has no terminal")
   var screen = tui.Pane.new(80, 24, 0)
   wait_for(terminal, edit screen, "Press Enter to play")
   terminal.add("\r".bytes)
@@ -46,9 +60,17 @@ fn main() {
   terminal.add("f".bytes)
   wait_for(terminal, edit screen, "By the end of the morning this bin is pure enough: 90% plastic")
   wait_for(terminal, edit screen, "asks for 90%.")
-  terminal.add("q".bytes)
 
-  // Read to the end, since it can't end while the terminal's buffer is full.
-  while tasks.limit_waits(10s, () => terminal.next()) is not none {}
-  if not exec.wait_for_end(child) is :exited(0) { panic("it didn't end cleanly") }
+  if exit_of(start()) != 1 { panic("a second game wasn't refused") }
+  if Exec.signal(first, :kill, false) is not :done { panic("it couldn't be killed") }
+  _ = exit_of(first)
+
+  next = start()
+  next_terminal = Exec.stream(next, :input) else panic("it has no terminal")
+  screen = tui.Pane.new(80, 24, 0)
+  wait_for(next_terminal, edit screen, "step 0  0¢ goal 120¢ record 131¢ ★TWTFS★")
+  next_terminal.add("ste".bytes)
+  wait_for(next_terminal, edit screen, "131¢ goal")
+  next_terminal.add("q".bytes)
+  if exit_of(next) != 0 { panic("it didn't end cleanly") }
 }
