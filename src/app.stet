@@ -46,6 +46,25 @@ pub type App {
     }
   }
 
+  // No line is forgotten, except by going back from it to the one before.
+  claim every pub method {
+    every day in 0..week.size {
+      before = lines_so_far((old @earlier_lines)[day], (old @mornings)[day])
+      now = lines_so_far(@earlier_lines[day], @mornings[day])
+      now == before
+        or now == before + [@mornings[day].line]
+        or now + [(old @mornings)[day].line] == before
+    }
+  }
+
+spec fn lines_so_far(earlier: [Frozen<Line>], morning: Morning) -> [Line] {
+  earlier.map(line => line.value) + [morning.line]
+}
+
+// Each line that the day has had in this sitting and that hasn't been undone. The last is on the
+// belt.
+spec fn App.history(self, day: Size) -> [Line] { lines_so_far(@earlier_lines[day], @mornings[day]) }
+
 spec fn has_earned(morning: Morning, coins: Int) -> Bool {
   morning.is_over() and coins == morning.total_worth()
 }
@@ -207,32 +226,72 @@ pub fn App.move_cursor(edit self, direction: Direction) {
   @set_cursor(cursor.moved(@morning().line.belt, @cursor, direction))
 }
 
+// A key that leaves the line as it was does nothing at all.
+spec fn App.has_changed_line(self, earlier: App) -> Bool {
+  if @mornings[@day].line == earlier.mornings[@day].line { return self == earlier }
+  @history(@day) == earlier.history(@day) + [@mornings[@day].line] and @has_only_rebuilt(earlier)
+}
+
+// The belt has stopped with the rubbish in the cart. The cursor, the bests and the other days stay.
+spec fn App.has_only_rebuilt(self, earlier: App) -> Bool {
+  not @is_running
+    and @mornings[@day].steps == 0
+    and @day == earlier.day
+    and @cursor == earlier.cursor
+    and @best == earlier.best
+    and @best_lines == earlier.best_lines
+    and every day in 0..week.size {
+      day == @day
+        or (@mornings[day] == earlier.mornings[day] and @history(day) == earlier.history(day))
+    }
+}
+
 // Puts a machine on the cursor's pad, or gives its bin to a buyer.
 pub fn App.put(edit self, choice: Size) {
+  claim @has_changed_line(old self)
+
   var line = @morning().line
   if choice < line.choice_count(@cursor) { line.put(@cursor, choice) }
   @change_line(line)
 }
 
 pub fn App.clear(edit self) {
+  claim @has_changed_line(old self)
+
   var line = @morning().line
   line.clear(@cursor)
   @change_line(line)
 }
 
 pub fn App.turn_dial(edit self, turn: Turn) {
+  claim @has_changed_line(old self)
+
   var line = @morning().line
   if @cursor is :pad(pad) { line.turn_dial(pad, turn) }
   @change_line(line)
 }
 
 pub fn App.bring_back_best_line(edit self) {
+  claim @has_changed_line(old self)
+  claim if @best_lines[@day] is some(line) { @morning().line == line } else { self == old self }
+
   if @best_lines[@day] is some(line) { @change_line(line) }
 }
 
-pub fn App.bring_back_starting_line(edit self) { @change_line(@today().line) }
+pub fn App.bring_back_starting_line(edit self) {
+  claim @has_changed_line(old self) and @morning().line == week[@day].line
+
+  @change_line(@today().line)
+}
 
 pub fn App.undo(edit self) {
+  claim if (old self).history(@day).size == 1 {
+    self == old self
+  } else {
+    @history(@day) + [(old @mornings)[@day].line] == (old self).history(@day)
+      and @has_only_rebuilt(old self)
+  }
+
   if @earlier_lines[@day].pop() is some(line) { @rebuild(line.value) }
 }
 
