@@ -6,7 +6,7 @@ import ./inquiry { Inquiry }
 import ./line { Line }
 import ./listing { Entry }
 import ./machine { Turn }
-import ./morning { Morning }
+import ./morning { Morning, always_earns, earns_the_same_again }
 import ./progress { DayProgress, Flaw, Progress }
 
 pub type App {
@@ -46,6 +46,19 @@ pub type App {
     }
   }
 
+  // A day's best is what its best line earns from that day's cartload, and without one it's 0.
+  claim every day in 0..week.size {
+    @mornings[day].delivery == week[day].delivery and is_earned(@best[day], @best_lines[day], day)
+  }
+
+  // A day's best line only changes with its best, to the line that has just earned that.
+  claim every method {
+    every day, was in old @best {
+      @best_lines[day]
+        == if @best[day] == was { (old @best_lines)[day] } else { @mornings[day].line }
+    }
+  }
+
   // No line is forgotten, except by going back from it to the one before.
   claim every pub method {
     every day in 0..week.size {
@@ -64,6 +77,11 @@ spec fn lines_so_far(earlier: [Frozen<Line>], morning: Morning) -> [Line] {
 // Each line that the day has had in this sitting and that hasn't been undone. The last is on the
 // belt.
 spec fn App.history(self, day: Size) -> [Line] { lines_so_far(@earlier_lines[day], @mornings[day]) }
+
+spec fn is_earned(best: Int, best_line: Line?, day: Int) -> Bool {
+  line = best_line else return best == 0
+  best > 0 and 0 <= day < week.size and always_earns(line, week[day].delivery, best)
+}
 
 spec fn has_earned(morning: Morning, coins: Int) -> Bool {
   morning.is_over() and coins == morning.total_worth()
@@ -102,6 +120,7 @@ pub fn App.resume(saved: Progress) -> App {
       morning.finish()
       earned = morning.earnings()
       if earned <= 0 { fail Flaw.worthless_best }
+      proof earns_the_same_again(morning, earned)
       app.best[index] = earned
       app.best_lines[index] = best_line
     }
@@ -131,6 +150,8 @@ fn App.set_cursor(edit self, place: Place) {
 
 // The list keeps its page unless this changes what's in it.
 fn App.set_morning(edit self, take morning: Morning) {
+  proved require morning.delivery == week[@day].delivery
+
   if @page > 0 and listing.entries(morning, @cursor) != @listed() { @page = 0 }
   @mornings[@day] = morning
 }
@@ -169,8 +190,8 @@ pub fn App.tick(edit self) {
     @is_running = false
     earned = @morning().earnings()
     if earned > @best[@day] {
-      @best[@day] = earned
-      @best_lines[@day] = @morning().line
+      proof earns_the_same_again(@morning(), earned)
+      (@best[@day], @best_lines[@day]) = (earned, @morning().line)
     }
   }
 }
@@ -203,11 +224,23 @@ pub fn App.skip_to_end(edit self) {
       @has_kept_score(old self)
     }
 
+    invariant @earlier_lines == old @earlier_lines and @day == old @day
+    invariant every day in 0..week.size { @mornings[day].line == (old @mornings)[day].line }
+    invariant every day, was in old @best {
+      @best_lines[day]
+        == if @best[day] == was { (old @best_lines)[day] } else { @mornings[day].line }
+    }
+
     invariant @page == 0
       or listing.entries(@mornings[@day], @cursor)
         == listing.entries((old @mornings)[@day], @cursor)
 
+    spec before = self
     @step()
+    prove if @page != 0 { before.page != 0 }
+    prove @page == 0
+      or listing.entries(@mornings[@day], @cursor)
+        == listing.entries(before.mornings[@day], @cursor)
   }
 }
 

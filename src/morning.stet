@@ -32,6 +32,27 @@ pub type Morning {
   // Nothing falls off the belts, and nothing waits on them.
   claim every load in @loads { @line.belt.has(load.now.place) and is_on_time(load, @steps) }
 
+  // The line, the cartload and the step decide where everything is.
+  claim @loads.map(load => load.now) == stops_after(@line, @delivery, @steps)
+
+spec fn stops_after(line: Line, delivery: [Piece], steps: Int) -> [Stop] {
+  if steps <= 0 { return [] }
+  moved = stops_after(line, delivery, steps - 1).flat_map(stop => a_step_later(line, stop))
+  if steps > delivery.size {
+    moved
+  } else {
+    moved + [Stop { place: :pad(0), piece: delivery[steps - 1] }]
+  }
+}
+
+spec fn a_step_later(line: Line, stop: Stop) -> [Stop] {
+  if stop.place is :pad(index) and index < line.belt.pads.size {
+    next_stops(line, index, stop.piece)
+  } else {
+    [stop]
+  }
+}
+
 // Item 0 reaches the first pad at step 1, and then gets at least one pad further at each step.
 spec fn is_on_time(load: Load, steps: Int) -> Bool {
   arrival = load.item + 1 + load.past.size
@@ -96,6 +117,9 @@ pub fn Morning.step(edit self) {
     invariant every next in moved {
       @line.belt.has(next.now.place) and is_on_time(next, @steps + 1)
     }
+
+    invariant moved.map(next => next.now)
+      == @loads[..at].map(done => done.now).flat_map(stop => a_step_later(@line, stop))
 
     moved.append(load.advanced(@line))
   }
@@ -213,6 +237,52 @@ pub spec fn Morning.total_worth(self) -> Int {
   range_list(0, @line.belt.bin_count()).sum(bin => @worth(bin))
 }
 
+// Every morning that runs this cartload down this line to its end earns just `coins`.
+pub spec fn always_earns(line: Line, delivery: [Piece], coins: Int) -> Bool {
+  opaque
+
+  every morning: Morning {
+    if morning.line == line and morning.delivery == delivery and morning.is_over() {
+      morning.total_worth() == coins
+    }
+  }
+}
+
+pub proof fn earns_the_same_again(morning: Morning, coins: Int) {
+  require morning.is_over(), coins == morning.total_worth()
+  claim always_earns(morning.line, morning.delivery, coins)
+
+  prove every other: Morning {
+    if other.line == morning.line and other.delivery == morning.delivery and other.is_over() {
+      other.total_worth() == coins
+    }
+  } by {
+    end_alike(morning, other)
+  }
+}
+
+proof fn end_alike(one: Morning, other: Morning) {
+  require one.line == other.line, one.delivery == other.delivery, one.is_over(), other.is_over()
+  claim one.total_worth() == other.total_worth()
+
+  stays_over(one, max(one.steps, other.steps))
+  stays_over(other, max(one.steps, other.steps))
+  prove one.loads.map(load => load.now) == other.loads.map(load => load.now)
+  prove every place: Place { one.grams_at(place) == other.grams_at(place) }
+  prove every place: Place {
+    every material: Material {
+      one.material_at(place, material) == other.material_at(place, material)
+    }
+  }
+}
+
+proof fn stays_over(morning: Morning, steps: Int) {
+  require morning.is_over(), steps >= morning.steps
+  claim stops_after(morning.line, morning.delivery, steps) == morning.loads.map(load => load.now)
+
+  if steps > morning.steps { stays_over(morning, steps - 1) }
+}
+
 pub fn Morning.earnings(self) -> Int {
   claim result == @total_worth()
 
@@ -241,6 +311,8 @@ fn Load.advanced(self, line: Line) -> List<Load> {
     }
   }
 
+  claim result.map(next => next.now) == a_step_later(line, @now)
+
   :pad(index) = @now.place else return [self]
   past = @past + [@now]
   next_stops(line, index, @now.piece).map(now => Load { item: @item, past, now })
@@ -248,6 +320,8 @@ fn Load.advanced(self, line: Line) -> List<Load> {
 
 // This isn't given the load, so a machine can't go by a piece's past.
 fn next_stops(line: Line, index: Size, piece: Piece) -> List<Stop> {
+  require index < line.belt.pads.size
+  claim never panics
   claim result.sum(stop => stop.piece.grams()) == piece.grams()
   claim every material: Material {
     result.sum(stop => stop.piece.grams_of(material)) == piece.grams_of(material)
