@@ -1,7 +1,7 @@
 // The state of the game, and what the player can do to it. This knows nothing about the screen.
 import ./belt { Place }
 import ./cursor { Direction }
-import ./days { Day, week }
+import ./days { Day, every_dial_starts_on_a_notch, week }
 import ./inquiry { Inquiry }
 import ./line { Line }
 import ./listing { Entry }
@@ -46,6 +46,14 @@ pub type App {
     }
   }
 
+  // Every line that's kept is one of its own day's, so the game never saves what it would refuse.
+  claim every day in 0..week.size {
+    start = week[day].line
+    start.can_become(@mornings[day].line)
+      and (if @best_lines[day] is some(line) { start.can_become(line) })
+      and every line in @earlier_lines[day] { start.can_become(line.value) }
+  }
+
   // A day's best is what its best line earns from that day's cartload, and without one it's 0.
   claim every day in 0..week.size {
     @mornings[day].delivery == week[day].delivery and is_earned(@best[day], @best_lines[day], day)
@@ -88,6 +96,7 @@ spec fn has_earned(morning: Morning, coins: Int) -> Bool {
 }
 
 pub fn App.new() -> App {
+  proof every_dial_starts_on_a_notch()
   App {
     mornings: week.map(day => Morning.new(day.line, day.delivery)),
     best: List.filled(week.size, 0),
@@ -97,6 +106,8 @@ pub fn App.new() -> App {
 }
 
 pub fn App.progress(self) -> Progress {
+  claim @is_described_by(result)
+
   days = List.filled_by(week.size, day => {
     best_line = @best_lines[day].map(line => line.layout())
     DayProgress { line: @mornings[day].line.layout(), best_line }
@@ -105,12 +116,56 @@ pub fn App.progress(self) -> Progress {
   Progress { day: @day, days }
 }
 
+spec fn App.is_described_by(self, saved: Progress) -> Bool {
+  saved.day == @day
+    and saved.days.size == week.size
+    and every day in 0..week.size { @agrees_with(saved.days[day], day) }
+}
+
+spec fn App.agrees_with(self, saved: DayProgress, day: Int) -> Bool {
+  0 <= day < week.size
+    and saved.line == @mornings[day].line.layout()
+    and saved.best_line == @best_lines[day].map(line => line.layout())
+}
+
+spec fn App.has_same(self, other: App, day: Int) -> Bool {
+  0 <= day < week.size
+    and @mornings[day].line == other.mornings[day].line
+    and @best_lines[day] == other.best_lines[day]
+    and @best[day] == other.best[day]
+}
+
+// Any game is resumed from its progress, with its day, its lines and its bests. That the progress
+// survives being written down is `progress.reads_back`.
+pub proof fn resumes_exactly(app: App) {
+  claim App.resume(app.progress()).day == app.day
+  claim every day in 0..week.size { App.resume(app.progress()).has_same(app, day) }
+}
+
 // Fails with a Flaw unless a player could have made this progress.
 pub fn App.resume(saved: Progress) -> App {
+  claim every earlier: App {
+    if earlier.is_described_by(saved) {
+      succeeds
+        and result.day == earlier.day
+        and every day in 0..week.size { result.has_same(earlier, day) }
+    }
+  }
+
   if saved.day >= week.size or saved.days.size != week.size { fail Flaw.impossible_day }
 
   var app = App { ..App.new(), day: saved.day, is_showing_help: false }
   for index, day in week {
+    invariant every later in index..week.size {
+      app.best[later] == 0 and app.best_lines[later] is none
+    }
+
+    invariant every earlier: App {
+      if earlier.is_described_by(saved) {
+        every done in 0..index { app.has_same(earlier, done) }
+      }
+    }
+
     line = day.line.rearranged(saved.days[index].line) else fail Flaw.impossible_line
     app.mornings[index] = Morning.new(line, day.delivery)
 
@@ -121,8 +176,7 @@ pub fn App.resume(saved: Progress) -> App {
       earned = morning.earnings()
       if earned <= 0 { fail Flaw.worthless_best }
       proof earns_the_same_again(morning, earned)
-      app.best[index] = earned
-      app.best_lines[index] = best_line
+      (app.best[index], app.best_lines[index]) = (earned, best_line)
     }
   }
 
@@ -151,6 +205,7 @@ fn App.set_cursor(edit self, place: Place) {
 // The list keeps its page unless this changes what's in it.
 fn App.set_morning(edit self, take morning: Morning) {
   proved require morning.delivery == week[@day].delivery
+  proved require @today().line.can_become(morning.line)
 
   if @page > 0 and listing.entries(morning, @cursor) != @listed() { @page = 0 }
   @mornings[@day] = morning
@@ -314,6 +369,7 @@ pub fn App.bring_back_best_line(edit self) {
 pub fn App.bring_back_starting_line(edit self) {
   claim @has_changed_line(old self) and @morning().line == week[@day].line
 
+  proof every_dial_starts_on_a_notch()
   @change_line(@today().line)
 }
 
@@ -329,6 +385,8 @@ pub fn App.undo(edit self) {
 }
 
 fn App.change_line(edit self, take line: Line) {
+  proved require @today().line.can_become(line)
+
   if line == @morning().line { return }
   @earlier_lines[@day].push(Frozen.of(@morning().line))
   @rebuild(line)
@@ -336,6 +394,8 @@ fn App.change_line(edit self, take line: Line) {
 
 // A whole morning goes down one line, so a change puts the rubbish back in the cart.
 fn App.rebuild(edit self, take line: Line) {
+  proved require @today().line.can_become(line)
+
   @is_running = false
   @set_morning(Morning.new(line, @today().delivery))
 }

@@ -220,3 +220,12 @@ fn sunday() -> Day {
     record: 131,
   }
 }
+
+// The build works this out, so that proofs can rely on it.
+const starts_on_notches: Bool = week.all(day => day.line.can_become(day.line))
+
+pub proof fn every_dial_starts_on_a_notch() {
+  claim every day in week { day.line.can_become(day.line) }
+
+  prove starts_on_notches
+}

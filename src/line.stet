@@ -47,8 +47,21 @@ pub fn Line.layout(self) -> Layout {
   Layout { machines: @machines, pads: @pads.held, bins: @bins.held }
 }
 
+// Whether the other has this line's belt, buyers and machines, with each dial on a notch.
+pub fn Line.can_become(self, other: Line) -> Bool {
+  other.belt == @belt
+    and other.buyers == @buyers
+    and other.machines.size == @machines.size
+    and every at, machine in @machines { machine.can_turn_to(other.machines[at]) }
+}
+
 // This is none unless a player could get there from this line.
 pub fn Line.rearranged(self, layout: Layout) -> Line? {
+  claim if result is some(line) { @can_become(line) and line.layout() == layout }
+  claim every line: Line {
+    if @can_become(line) and line.layout() == layout { result == line }
+  }
+
   if layout.pads.size != @pads.held.size or layout.bins.size != @bins.held.size { return none }
   if layout.machines.size != @machines.size { return none }
   for at, machine in @machines {
@@ -105,5 +118,9 @@ pub fn Line.clear(edit self, place: Place) {
 
 // An empty pad has no dial to turn.
 pub fn Line.turn_dial(edit self, pad: Size, turn: Turn) {
+  claim every start: Line {
+    if start.can_become(old self) { start.can_become(self) }
+  }
+
   if @pads.held[pad] is some(index) { @machines[index] = @machines[index].turned(turn) }
 }

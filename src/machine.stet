@@ -102,6 +102,10 @@ pub fn Machine.finding(self, piece: Piece) -> Text {
 
 // Returns the machine with its dial moved one notch. The dial goes all the way round.
 pub fn Machine.turned(self, turn: Turn) -> Machine {
+  claim every start: Machine {
+    if start.can_turn_to(self) { start.can_turn_to(result) }
+  }
+
   match self {
     :magnet(min_steel) => :magnet(next_notch(magnet_dial, min_steel, turn))
     :sieve(hole) => :sieve(next_notch(sieve_dial, hole, turn))

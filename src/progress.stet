@@ -22,6 +22,8 @@ pub table Flaw    | message: Str {
 // This ends with its closing brace, and no newline, so it can't be read with any of it missing.
 pub fn encode(progress: Progress) -> Text { json.encode(progress) }
 
+pub proof fn reads_back(progress: Progress) { claim decode(encode(progress)) == progress }
+
 pub fn decode(contents: [u8]) -> Progress {
   if contents.is_empty() { fail Flaw.empty }
   json.decode_saved<Progress>(contents) catch e {

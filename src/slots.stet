@@ -13,11 +13,22 @@ pub fn Slots.empty(count: Size) -> Slots { Slots { held: List.filled(count, none
 
 // This is none if something is in two slots, or isn't one of the first `things`.
 pub fn Slots.of(held: [Size?], things: Size) -> Slots? {
+  claim if result is some(slots) { slots.held == held and holds_only(held, things) }
+  claim every slots: Slots {
+    if slots.held == held and holds_only(held, things) { result == slots }
+  }
+
   for slot, content in held {
     if content is some(thing) and (thing >= things or held[..slot].has(thing)) { return none }
   }
 
   Slots { held: copy held }
+}
+
+spec fn holds_only(held: [Size?], things: Int) -> Bool {
+  every content in held {
+    if content is some(thing) { thing < things }
+  }
 }
 
 pub fn Slots.find(self, thing: Size) -> Size? { @held.find(thing) }
