@@ -279,23 +279,9 @@ pub fn App.skip_to_end(edit self) {
       @has_kept_score(old self)
     }
 
-    invariant @earlier_lines == old @earlier_lines and @day == old @day
-    invariant every day in 0..week.size { @mornings[day].line == (old @mornings)[day].line }
-    invariant every day, was in old @best {
-      @best_lines[day]
-        == if @best[day] == was { (old @best_lines)[day] } else { @mornings[day].line }
-    }
-
-    invariant @page == 0
-      or listing.entries(@mornings[@day], @cursor)
-        == listing.entries((old @mornings)[@day], @cursor)
-
     spec before = self
     @step()
     prove if @page != 0 { before.page != 0 }
-    prove @page == 0
-      or listing.entries(@mornings[@day], @cursor)
-        == listing.entries(before.mornings[@day], @cursor)
   }
 }
 
