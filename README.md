@@ -30,6 +30,8 @@ Ctrl-C work.
 | `1` to `6` | Put that machine on the pad, or give the bin to that buyer. One that's in use trades places |
 | `x` | Empty the pad, or send the bin to the tip |
 | `+` `-` | Turn the machine's dial |
+| `u` | Undo the day's last change of line, as far back as the start of this sitting |
+| `t` `s` | Bring back the day's best line, or the line that it starts with |
 | Space, `b` | One step forward, or back |
 | Enter | Run or pause |
 | `e` `r` | Go to the end of the morning, or its start |
@@ -44,6 +46,17 @@ each piece. A bin lists what has landed so far.
 For a first win, press Enter to leave the help, `e` to see last night's line fall short, and `f` then
 ← to see the sieve take the bolts. Press Enter to mend it, `2` to put the magnet first, ↓ and `1` to
 bring the steel bin below it, and Enter to run it.
+
+## Saving
+The game saves the day that you're looking at, and each day's line and best line, whenever one of
+them changes. The file is `sorting-belt/save` under `$XDG_STATE_HOME`, or else
+`~/.local/state/sorting-belt/save`. `tmp/main --save FILE` uses another.
+
+**To start afresh,** quit and delete that file, or pass `--save` a new name.
+
+One game uses a file at a time. It holds a lock on an empty file beside it, such as `save.lock`, which
+can be left there. The game won't start on a file that's damaged or in use, or where it can't save,
+and it says why. If a save fails during play, "Not saved" shows until a later one works.
 
 ## What's proved
 The proofs are about the game's state, and stop short of the screen. None of them rules out a panic.
@@ -65,6 +78,18 @@ The proofs are about the game's state, and stop short of the screen. None of the
 - Nothing that the player does lowers a day's best earnings, or raises them except to what that day's
   finished morning has earned. A morning counts whether it's run, stepped or skipped to its end.
   (src/app.stet)
+- A day's best is just what its best line earns in any finished morning, and is 0¢ if it has none.
+  That holds of a game that's resumed too, whatever the file held. The best line only changes when the
+  best rises, to the line that raised it. (src/app.stet, src/morning.stet)
+- Each change of line is added to its day's history, and undoing gives back exactly the line before
+  it. The moves behind `s` and `t` give the starting line and the best line. All three stop the belt
+  at step 0, and leave the cursor, the bests and the other days alone. With nothing to change, they
+  do nothing at all. (src/app.stet)
+- The text that's written for any game is accepted when it's read back, and gives the same day, lines,
+  best lines and bests. Getting it to the disk and back is only tested. (src/progress.stet,
+  src/app.stet)
+- Every line in a game, even a resumed one, has its own day's belt, buyers and machines, with each
+  dial on a notch. (src/app.stet, src/line.stet)
 - Changing the day leaves every day's line and step alone, and puts the cursor on a place that the new
   day has. (src/app.stet)
 - None of a day's machines is on two pads, and none of its buyers has two bins. Moving one, or taking
@@ -95,6 +120,11 @@ The proofs are about the game's state, and stop short of the screen. None of the
   while following a stray.
 - That the view is told the window's real size, that keys pressed in a small window aren't kept for
   later, and that the belt then runs on. (src/view.tests, src/main.tests)
+- That `s`, `t` and `u` make those moves, and do nothing in the help or while following a stray. The
+  reminder of a day's best, and the state that a saved game opens in, are only tested too.
+- Where the file is, that each change is saved, each refusal and its message, the lock, "Not saved"
+  and the last try on quitting. Whole games run on a simulated machine, where they're killed, lose
+  power and meet a failing disk as they start and as they save. (src/save_file.tests)
 - That the help fits 80 by 24, and that the game never asks for the mouse.
 - That each day's record can be reached and can't be beaten, and that its starting line misses the
   goal. A search covers every way to set out the day's machines, dials and bins, and skips only those
@@ -108,7 +138,7 @@ The proofs are about the game's state, and stop short of the screen. None of the
   compare them with the line and its pieces. (src/board.tests, src/panel.tests, src/trail.tests)
 - That only the strays in a heap are red, with 16 colours, 256 or more. (src/board.tests)
 - The keys, however quickly they arrive, and the marks for days that are won, even at a tie with the
-  goal. test/run.stet also plays two days on the built program.
+  goal. test/run.stet also plays two days on the built program, kills it and resumes.
 
 ## What's checked as it runs
 - That a dial is on one of its notches when it's turned, that a list has the page that's drawn, and
