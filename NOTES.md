@@ -1,5 +1,11 @@
 # Notes
 
+## Open question
+- Which pad should get the machine, when `y` finds two of a kind on yesterday's pads and today has
+  only one? That can happen with Saturday's magnets on Sunday, and Sunday's sieves on Monday. Giving
+  it to both would break rule 5. For now the pad with the earlier letter gets it, with that pad's
+  dial, and the later pad is left empty.
+
 ## Rules that must always hold
 1. No rubbish appears or vanishes. What's on the belts and in the bins weighs exactly what the cart
    has delivered, material by material, even after crushing.
@@ -28,6 +34,8 @@
 19. Undoing a change gives back exactly the line that stood before it.
 20. Killing the game loses at most the change under way, and never leaves half a file.
 21. A file that's refused is left as it was, and no two games use one file at once.
+22. `y` never changes another day, or any day's best.
+23. A game that an earlier version saved still opens just as it was.
 
 ## Other rules that a player would notice
 - Every day is open from the start.
@@ -73,9 +81,18 @@
   line, and 0¢ doesn't count. A finished morning that earns less adds to its message, as in "Your
   best is 30¢: press t for that line."
 - `t` brings back the day's best line, and `s` the line that it starts with in a new game. `u` undoes
-  the day's last change, even one by `s` or `t`, and goes back as far as the start of this sitting.
-  Each day has its own history, and an undo can't be undone.
-- Those three stop the belt, put the rubbish back in the cart and leave the cursor and every best
+  the day's last change, even one by `s`, `t` or `y`, and goes back as far as the start of this
+  sitting. Each day has its own history, and an undo can't be undone.
+- `y` sets out today's line like yesterday's present line, and not its best, as one change. Yesterday
+  is the day that `p` goes to, so Monday's is Sunday.
+  - Each pad gets the kind of machine on yesterday's pad of the same letter, with its dial set the
+    same. Of two of that kind, the one with the lower number is used.
+  - A pad is left empty if yesterday's is empty or missing, or if today has no machine of that kind
+    that isn't on an earlier pad. A machine that ends up off the belt keeps its dial.
+  - The last bin is matched with yesterday's last, and the others with yesterday's others, from the
+    left. Each goes to today's buyer of the material that its match is sold as. It goes to the tip
+    if its match does, if it has no match, or if nobody buys that material today.
+- Those four stop the belt, put the rubbish back in the cart and leave the cursor and every best
   alone. They do nothing at all if there's nothing to change, in the help or while following a stray.
 - The day being looked at, and each day's line and best line, are saved whenever one of them changes.
   Until the first change there's no file, so the next start is still a new game.
