@@ -107,3 +107,34 @@ test "a damaged save is refused, or else each best is what its line earns" (at: 
     app.change_day(1)
   }
 }
+
+// What the built game saved after the keys in `played`, before it had the key y.
+const earlier_save: List<Text> = [
+  `{"day":1,"days":[`,
+  `{"line":{"machines":[{"sieve":10},{"magnet":5}],"pads":[1,null],"bins":[0,null,1]},`,
+  `"best_line":{"machines":[{"sieve":5},{"magnet":5}],"pads":[1,0],"bins":[0,null,1]}},`,
+  `{"line":{"machines":[{"blower":10},{"magnet":5},{"sieve":5}],`,
+  `"pads":[0,1,2],"bins":[0,1,null,2]}},`,
+  `{"line":{"machines":[{"crusher":5},{"magnet":5},{"sieve":5}],`,
+  `"pads":[0,1,2],"bins":[null,0,null,1]}},`,
+  `{"line":{"machines":[{"crusher":5},{"sieve":5},{"picker":"glass"},{"magnet":5}],`,
+  `"pads":[0,1,2,3],"bins":[null,null,0,1,2]}},`,
+  `{"line":{"machines":[{"magnet":5},{"picker":"steel"},{"blower":50},{"sieve":5}],`,
+  `"pads":[0,1,2,3],"bins":[0,null,1,2,3]}},`,
+  `{"line":{"machines":`,
+  `[{"blower":100},{"magnet":50},{"sieve":5},{"crusher":5},{"magnet":5},{"picker":"glass"}],`,
+  `"pads":[0,1,2,3,4],"bins":[0,null,1,null,2,3]}},`,
+  `{"line":{"machines":`,
+  `[{"magnet":5},{"blower":20},{"crusher":15},{"sieve":10},{"sieve":15},{"picker":"plastic"}],`,
+  `"pads":[0,1,2,3,4],"bins":[0,1,null,2,null,3]},`,
+  `"best_line":{"machines":`,
+  `[{"magnet":5},{"blower":20},{"crusher":5},{"sieve":5},{"sieve":3},{"picker":"aluminium"}],`,
+  `"pads":[3,2,5,4,0],"bins":[null,null,1,2,0,3]}}`,
+  `]}`,
+]
+
+test "a game that an earlier version saved opens just as it was" {
+  app = resumed(earlier_save.join(""))
+  expect app.progress() == progress_after(played)
+  expect app.day == 1 and app.best == [30, 0, 0, 0, 0, 0, 131]
+}
