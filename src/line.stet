@@ -2,7 +2,7 @@
 import ./belt { Belt, Place }
 import ./buyer { Buyer }
 import ./machine { Machine, Turn, Verdict }
-import ./rubbish { Piece }
+import ./rubbish { Material, Piece }
 import ./slots { Slots }
 
 pub type Line {
@@ -123,4 +123,38 @@ pub fn Line.turn_dial(edit self, pad: Size, turn: Turn) {
   }
 
   if @pads.held[pad] is some(index) { @machines[index] = @machines[index].turned(turn) }
+}
+
+// Copies another day's line, as far as this one's pads, machines and buyers allow.
+pub fn Line.set_out_like(edit self, other: Line) {
+  @set_pads_like(other)
+  @set_bins_like(other)
+}
+
+// The pads choose in order, so if there are too few of a kind, it's a later pad that goes without.
+fn Line.set_pads_like(edit self, other: Line) {
+  @pads = Slots.empty(@belt.pads.size)
+  for pad in 0..@belt.pads.size {
+    wanted = other.machine_at(pad) else continue
+    choice = @pads.first_spare(@machines, machine => machine.can_turn_to(wanted)) else continue
+    @machines[choice] = wanted
+    @pads.put(pad, choice)
+  }
+}
+
+fn Line.set_bins_like(edit self, other: Line) {
+  @bins = Slots.empty(@belt.bin_count())
+  for bin in 0..@belt.bin_count() {
+    material = @match_sold_as(bin, other) else continue
+    choice = @bins.first_spare(@buyers, buyer => buyer.material == material) else continue
+    @bins.put(bin, choice)
+  }
+}
+
+// What this bin's match on the other line is sold as. The last bins, at the ends of the main belts,
+// match each other, and the rest match from the left.
+fn Line.match_sold_as(self, bin: Size, other: Line) -> Material? {
+  (last, other_last) = (@belt.bin_count() - 1, other.belt.bin_count() - 1)
+  if bin == last { return other.buyer_at(other_last)?.material }
+  if bin < other_last { other.buyer_at(bin)?.material } else { none }
 }

@@ -33,6 +33,15 @@ spec fn holds_only(held: [Size?], things: Int) -> Bool {
 
 pub fn Slots.find(self, thing: Size) -> Size? { @held.find(thing) }
 
+// The lowest number of a thing that suits, and that isn't in any slot.
+pub fn Slots.first_spare<T>(self, things: [T], suits: fn(T) -> Bool) -> Size? {
+  for number, thing in things {
+    if suits(thing) and not @held.has(number) { return number }
+  }
+
+  none
+}
+
 // If the thing was in another slot, it trades places with whatever is in this one.
 pub fn Slots.put(edit self, slot: Size, thing: Size) {
   require slot < @held.size
