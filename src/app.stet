@@ -359,6 +359,14 @@ pub fn App.bring_back_starting_line(edit self) {
   @change_line(@today().line)
 }
 
+pub fn App.copy_yesterdays_line(edit self) {
+  claim @has_changed_line(old self)
+
+  var line = @morning().line
+  line.set_out_like(@mornings[(@day - 1).floor_mod(week.size)].line)
+  @change_line(line)
+}
+
 pub fn App.undo(edit self) {
   claim if (old self).history(@day).size == 1 {
     self == old self

@@ -184,6 +184,15 @@ test "the day, the lines and the wins outlast the game, however it ends" with sc
   })
 }
 
+test "the line that y sets out is saved" with scenarios {
+  on_a_machine(() => {
+    first = new_game()
+    expect play(first, "y") == screen_after("y")
+    game = restart(first)
+    expect play(game, "") == screen_after("y") and play(game, "e").contains(" 12¢ goal")
+  })
+}
+
 test "a win by a running belt is saved with no key" with scenarios {
   on_a_machine(() => {
     first = new_game()

@@ -90,6 +90,7 @@ fn line_keys(edit app: App) {
   if ui.is_pressed(:char('-')) { app.turn_dial(:down) }
   if ui.is_pressed(:char('t')) { app.bring_back_best_line() }
   if ui.is_pressed(:char('s')) { app.bring_back_starting_line() }
+  if ui.is_pressed(:char('y')) { app.copy_yesterdays_line() }
   if ui.is_pressed(:char('u')) { app.undo() }
   if ui.is_pressed(:char('m')) { app.turn_page() }
 }

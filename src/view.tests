@@ -678,3 +678,112 @@ test "the warning of a failed save shows on every page, and covers nothing" {
   expect after.count("Not saved") == 1 and not before.contains("Not saved")
   expect after.replace("Not saved", "").words().list() == before.words().list()
 }
+
+// The pads as they're labelled on the screen, and then the bins.
+fn Player.station(self) -> Text {
+  line = @line()
+  pads = List.filled_by(line.belt.pads.size, pad => {
+    line.machine_at(pad).map(machine => "{machine.title()} {machine.label()}") else "empty"
+  })
+
+  bins = List.filled_by(line.belt.bin_count(), bin => {
+    line.buyer_at(bin).map(buyer => "{buyer.material.name}") else "tip"
+  })
+
+  "{pads.join(", ")}; {bins.join(", ")}"
+}
+
+test "y tries Monday's winning line on Tuesday, and leaves Monday as it was" {
+  var player = Player.new()
+  _ = player.press("{monday_solution}e")
+  expect player.press("ny").contains("step 0 ")
+  expect player.station() == "Magnet ■ ≥ 5%, Sieve < 5 cm, empty; steel, tip, tip, glass"
+  expect player.press("e").contains(" 6¢ goal")
+  expect player.press("{right}{right}1").contains("C Blower drops what is under 200 g")
+
+  monday = player.press("p")
+  expect monday == screen_after("{monday_solution}e{up}")
+  expect monday.contains("step 12  30¢ goal 30¢ record 30¢ ★TWTFSS")
+}
+
+test "y copies a dial and an empty pad, and one u undoes all of it" {
+  var player = Player.new()
+  _ = player.press("+{right}xny")
+  expect player.station() == "Sieve < 10 cm, empty, empty; tip, steel, tip, glass"
+  for _ in 0..2 {
+    expect player.press("u") == screen_after("n") and player.line() == week[1].line
+  }
+}
+
+test "y goes by a pad's letter, even on a side belt, and leaves out a machine that today lacks" {
+  var player = Player.new()
+  _ = player.press("pppy")
+  expect player.station()
+    == "empty, Sieve < 5 cm, Picker ◆ ≥ 8 cm, Magnet ■ ≥ 5%; tip, tip, glass, steel, plastic"
+  expect player.press("e").contains(" 42¢ goal")
+}
+
+test "y uses the lower of Saturday's magnets, and tips what nobody buys that day" {
+  var player = Player.new()
+  _ = player.press("ppy")
+  expect player.station()
+    == "Magnet ■ ≥ 5%, Picker ■ ≥ 8 cm, Blower < 50 g, Sieve < 5 cm, empty; steel, tip, tip, glass, tip, plastic"
+  screen = player.press("e")
+  expect screen.contains(" 6¢ goal") and player.press("2") == screen
+}
+
+test "Monday's yesterday is Sunday" {
+  var player = Player.new()
+  _ = player.press("y")
+  expect player.station() == "Magnet ■ ≥ 5%, empty; steel, tip, tip"
+}
+
+test "y leaves the cursor, and a second y leaves the morning where it is" {
+  var player = Player.new()
+  _ = player.press("nn{right}y")
+  expect player.station() == "empty, Magnet ■ ≥ 5%, Sieve < 5 cm; tip, steel, tip, glass"
+  expect player.app.cursor == :pad(1)
+  expect player.press("   y").contains("step 3 ") and player.press("e").contains(" 7¢ goal")
+}
+
+test "y does nothing while following a stray, in the help or in a small window" {
+  var player = Player.new()
+  screen = player.press("ne")
+  match each(0..3) {
+    0 => expect player.press("f").contains("Stray 1")
+    1 => expect player.press("?").contains("Press Enter to play")
+    else => player.resize((79, 24))
+  }
+
+  before = copy player.app
+  _ = player.press("y")
+  expect player.app == before
+
+  player.resize((80, 24))
+  expect player.press("\x1b{up}{left}{left}{left}") == screen
+  expect screen.contains("A Blower") and screen.contains("9¢ is 26¢ short of the goal.")
+}
+
+test "y copies yesterday's present line, and not its best" {
+  var player = Player.new()
+  _ = player.press("{monday_solution}esny")
+  expect player.station() == "Sieve < 5 cm, Magnet ■ ≥ 5%, empty; tip, steel, tip, glass"
+}
+
+test "y stops a running belt, unless there's nothing to change" {
+  var player = Player.new()
+  expect player.press("n  \ry").contains("step 0 ") and not player.app.is_running
+  _ = player.press("  \r")
+  before = copy player.app
+  _ = player.press("y")
+  expect player.app == before and player.app.is_running
+}
+
+test "of two pads that want today's only magnet or sieve, y gives it to the earlier" {
+  var player = Player.new()
+  _ = player.press("ppny")
+  expect player.station()
+    == "Blower < 100 g, Magnet ■ ≥ 50%, Sieve < 5 cm, Crusher ≥ 5 cm, empty; steel, tip, plastic, tip, tip, glass"
+  _ = player.press("5{right}4ny")
+  expect player.station() == "Sieve < 15 cm, empty; steel, tip, glass"
+}
