@@ -32,6 +32,7 @@ Ctrl-C work.
 | `+` `-` | Turn the machine's dial |
 | `u` | Undo the day's last change of line, as far back as the start of this sitting |
 | `t` `s` | Bring back the day's best line, or the line that it starts with |
+| `y` | Set out today's line like yesterday's, as far as today's pads, machines and buyers allow. Monday's yesterday is Sunday |
 | Space, `b` | One step forward, or back |
 | Enter | Run or pause |
 | `e` `r` | Go to the end of the morning, or its start |

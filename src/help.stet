@@ -13,6 +13,7 @@ const keys = [
   ("u", "undo a change to the line"),
   ("t", "bring back your best line"),
   ("s", "bring back the starting line"),
+  ("y", "start from yesterday's line"),
   ("m", "turn a long list's page"),
   ("Space", "one step"),
   ("b", "one step back"),
@@ -46,10 +47,10 @@ pub fn draw(edit frame: Frame) {
 
   frame.put(0, 3, "═".repeat(page_width), faint)
   paint.centred(edit frame, middle, 3, [run(" ")] + belt)
-  paint.paragraph(edit frame, 5, [run(story)])
+  paint.paragraph(edit frame, 4, [run(story)])
 
   for at, (key, action) in keys {
-    (left, row) = (1 + at / 8 * middle, 9 + at % 8)
+    (left, row) = (1 + at / 9 * middle, 8 + at % 9)
     frame.put_row(left, row, [run(key.pad_end(7), strong), run(action)])
   }
 

@@ -16,7 +16,8 @@ test "the whole help fits 80 by 24, with every key and the meaning of the picker
     "u undo a change to the line f follow a stray piece",
     "t bring back your best line n p next or previous day",
     "s bring back the starting line ? this page",
-    "m turn a long list's page q quit",
+    "y start from yesterday's line q quit",
+    "m turn a long list's page",
     "↓ drops down the chute → rides on ✕ is crushed",
     "◆+■ is joined, and moves as one until it's crushed. In a heap it's underlined.",
     `A picker's "◆ ≥ 8 cm" means over half glass by weight and at least 8 cm long.`,
