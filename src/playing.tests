@@ -74,22 +74,26 @@ pub fn Player.go_to(edit self, place: Place) {
 // A player who has set out a day's machines, dials and bins at random. Each day is tried.
 pub fn Player.with_any_line(seed: u64) -> Player {
   day = each(0..week.size)
-  var player = Player.new(), rng = random.new(seed)
+  var player = Player.new()
   player.app.change_day(day)
-  line = week[day].line
+  player.jumble_line(seed)
+  player
+}
+
+pub fn Player.jumble_line(edit self, seed: u64) {
+  var rng = random.new(seed)
+  line = week[@app.day].line
   for pad in 0..line.belt.pads.size {
-    player.go_to(:pad(pad))
-    player.app.put(rng.below(line.machines.size))
-    for _ in 0..rng.below(6) { player.app.turn_dial(:up) }
-    if rng.below(8) == 0 { player.app.clear() }
+    @go_to(:pad(pad))
+    @app.put(rng.below(line.machines.size))
+    for _ in 0..rng.below(6) { @app.turn_dial(:up) }
+    if rng.below(8) == 0 { @app.clear() }
   }
 
   for bin in 0..line.belt.bin_count() {
-    player.go_to(:bin(bin))
-    if rng.below(2) == 0 { player.app.put(rng.below(line.buyers.size)) }
+    @go_to(:bin(bin))
+    if rng.below(2) == 0 { @app.put(rng.below(line.buyers.size)) }
   }
-
-  player
 }
 
 // What she sees, with a Run for each cell.

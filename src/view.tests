@@ -626,13 +626,13 @@ test "s, t and u do nothing while following a stray, in the help or in a small w
   expect player.app == before
 }
 
-type Move = tinker(u8) | finish | other_day | best | start | undo
+type Move = tinker(u8) | finish | other_day | best | start | yesterday | undo
 type Moves = List<Move> where it.size <= 40
 
 // What a player with a perfect memory knows of one day. Her present line is the last of `lines`.
 data Diary { lines: List<Line>, best: Int = 0, best_line: Line? = none }
 
-test "s, t and u give the lines that a player with a perfect memory would set out" (moves: Moves) {
+test "s, t, y and u give the lines that a player with a perfect memory would" (moves: Moves) {
   var player = Player.new(), diaries = week.map(day => Diary { lines: [day.line] })
   _ = player.press("n".repeat(each(0..week.size)))
   for move in moves {
@@ -642,16 +642,19 @@ test "s, t and u give the lines that a player with a perfect memory would set ou
       :other_day => if player.app.day % 2 == 0 { "n" } else { "p" }
       :best => "t"
       :start => "s"
+      :yesterday => "y"
       :undo => "u"
     })
 
     day = player.app.day
+    yesterday = diaries[(day + 6) % 7].lines.last() else panic("a day always has a line")
     edit diary = diaries[day]
     var line = copy diary.lines[diary.lines.size - 1]
     match move {
       :tinker(_) => line = player.line()
       :best => line = diary.best_line else line
       :start => line = week[day].line
+      :yesterday => line = copied_by_hand(line, yesterday)
       :other_day => {}
       :undo => {
         diary.lines.truncate(max(diary.lines.size - 1, 1))
@@ -786,4 +789,53 @@ test "of two pads that want today's only magnet or sieve, y gives it to the earl
     == "Blower < 100 g, Magnet ■ ≥ 50%, Sieve < 5 cm, Crusher ≥ 5 cm, empty; steel, tip, plastic, tip, tip, glass"
   _ = player.press("5{right}4ny")
   expect player.station() == "Sieve < 15 cm, empty; steel, tip, glass"
+}
+
+// What a player would set out from memory, pad by pad and bin by bin.
+fn copied_by_hand(today: Line, yesterday: Line) -> Line {
+  var line = today, used = List<Size>()
+  for pad in 0..line.belt.pads.size {
+    line.clear(:pad(pad))
+    wanted = yesterday.machine_at(pad) else continue
+    for number, machine in today.machines {
+      if machine.title() != wanted.title() or used.has(number) { continue }
+      used.push(number)
+      line.put(:pad(pad), number)
+      while line.machine_at(pad) != wanted { line.turn_dial(pad, :up) }
+      break
+    }
+  }
+
+  var matches = List.filled_by(yesterday.belt.bin_count(), bin => yesterday.buyer_at(bin))
+  last = matches.remove(matches.size - 1)
+  matches.grow_to(line.belt.bin_count(), none)
+  matches.truncate(line.belt.bin_count() - 1)
+  for bin, matched in matches + [last] {
+    line.clear(:bin(bin))
+    for number, buyer in today.buyers {
+      if matched?.material == buyer.material { line.put(:bin(bin), number) }
+    }
+  }
+
+  line
+}
+
+test "y sets out what a player would by hand, from any line onto any other" (seeds: [u64; 2]) {
+  var player = Player.with_any_line(seeds[0])
+  _ = player.press("e")
+  yesterday = copy player.app.morning()
+  _ = player.press("n")
+  player.jumble_line(seeds[1])
+  _ = player.press("e")
+  before = copy player.app
+
+  _ = player.press("y")
+  expect player.line() == copied_by_hand(before.morning().line, yesterday.line)
+  expect player.app.best == before.best and player.app.cursor == before.cursor
+  expect App.resume(player.app.progress()).morning().line == player.line()
+
+  if player.line() != before.morning().line { _ = player.press("yu") }
+  expect player.app.progress() == before.progress()
+  _ = player.press("p")
+  expect player.app.morning() == yesterday
 }
