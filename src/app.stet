@@ -361,6 +361,8 @@ pub fn App.bring_back_starting_line(edit self) {
 
 pub fn App.copy_yesterdays_line(edit self) {
   claim @has_changed_line(old self)
+  claim @morning().line.is_set_out_like(@mornings[if @day == 0 { 6 } else { @day - 1 }].line)
+  claim @morning().line.keeps_spare_dials((old self).morning().line)
 
   var line = @morning().line
   line.set_out_like(@mornings[(@day - 1).floor_mod(week.size)].line)
@@ -380,6 +382,7 @@ pub fn App.undo(edit self) {
 
 fn App.change_line(edit self, take line: Line) {
   proved require @today().line.can_become(line)
+  claim @has_changed_line(old self) and @mornings[@day].line == line
 
   if line == @morning().line { return }
   @earlier_lines[@day].push(Frozen.of(@morning().line))

@@ -1,7 +1,7 @@
 // The player's arrangement: which machine stands on each pad, and whose bin is below each chute.
 import ./belt { Belt, Place }
 import ./buyer { Buyer }
-import ./machine { Machine, Turn, Verdict }
+import ./machine { Machine, Turn, Verdict, reaches_the_same }
 import ./rubbish { Material, Piece }
 import ./slots { Slots }
 
@@ -125,26 +125,92 @@ pub fn Line.turn_dial(edit self, pad: Size, turn: Turn) {
   if @pads.held[pad] is some(index) { @machines[index] = @machines[index].turned(turn) }
 }
 
+// The pad has the other's machine and dial, or is empty. A machine that could be set that way is
+// only passed over, for one with a higher number or for none, if it's on an earlier pad.
+spec fn Line.has_pad_like(self, other: Line, pad: Size) -> Bool {
+  wanted = other.machine_at(pad) else return @machine_at(pad) is none
+  (@machine_at(pad) is none or @machine_at(pad) == wanted) and every number, machine in @machines {
+    if machine.can_turn_to(wanted) { @pads.did_not_pass_over(number, pad) }
+  }
+}
+
+// The same, for the bin and a buyer of what its match is sold as.
+spec fn Line.has_bin_like(self, other: Line, bin: Size) -> Bool {
+  (last, other_last) = (@belt.pads.size, other.belt.pads.size)
+  if other_last <= bin < last { return @buyer_at(bin) is none }
+  theirs =
+    other.buyer_at(if bin == last { other_last } else { bin }) else return @buyer_at(bin) is none
+  (if @buyer_at(bin) is some(ours) { ours.material == theirs.material })
+    and every number, buyer in @buyers {
+      if buyer.material == theirs.material { @bins.did_not_pass_over(number, bin) }
+    }
+}
+
+pub spec fn Line.is_set_out_like(self, other: Line) -> Bool {
+  opaque
+  (every pad in 0..@belt.pads.size { @has_pad_like(other, pad) })
+    and every bin in 0..@belt.bin_count() { @has_bin_like(other, bin) }
+}
+
+// Each machine that's off the belt has the dial that it had.
+pub spec fn Line.keeps_spare_dials(self, earlier: Line) -> Bool {
+  @machines.size == earlier.machines.size and every number, machine in @machines {
+    @pads.held.has(number) or machine == earlier.machines[number]
+  }
+}
+
 // Copies another day's line, as far as this one's pads, machines and buyers allow.
 pub fn Line.set_out_like(edit self, other: Line) {
+  claim @is_set_out_like(other) and @keeps_spare_dials(old self)
+  claim every start: Line {
+    if start.can_become(old self) { start.can_become(self) }
+  }
+
   @set_pads_like(other)
   @set_bins_like(other)
 }
 
 // The pads choose in order, so if there are too few of a kind, it's a later pad that goes without.
 fn Line.set_pads_like(edit self, other: Line) {
+  claim @belt == old @belt and @buyers == old @buyers and @keeps_spare_dials(old self)
+  claim every pad in 0..@belt.pads.size { @has_pad_like(other, pad) }
+  claim every start: Line {
+    if start.can_become(old self) { start.can_become(self) }
+  }
+
   @pads = Slots.empty(@belt.pads.size)
   for pad in 0..@belt.pads.size {
+    invariant every done in 0..pad { @has_pad_like(other, done) }
+    invariant every later in pad..@pads.held.size { @pads.held[later] is none }
+    invariant @keeps_spare_dials(old self)
+    invariant every start: Line {
+      if start.can_become(old self) { start.can_become(self) }
+    }
+
     wanted = other.machine_at(pad) else continue
     choice = @pads.first_spare(@machines, machine => machine.can_turn_to(wanted)) else continue
+    proof reaches_the_same(@machines[choice], wanted)
+    spec before = self
     @machines[choice] = wanted
     @pads.put(pad, choice)
+    prove every done in 0..pad { @pads.held[done] == before.pads.held[done] }
+    prove every done in 0..pad { @machine_at(done) == before.machine_at(done) }
+    prove @has_pad_like(other, pad)
+    prove every done in 0..pad {
+      before.has_pad_like(other, done) and @has_pad_like(other, done)
+    }
   }
 }
 
 fn Line.set_bins_like(edit self, other: Line) {
+  claim identical(self, Line { ..old self, bins: @bins })
+  claim every bin in 0..@belt.bin_count() { @has_bin_like(other, bin) }
+
   @bins = Slots.empty(@belt.bin_count())
   for bin in 0..@belt.bin_count() {
+    invariant every done in 0..bin { @has_bin_like(other, done) }
+    invariant every later in bin..@bins.held.size { @bins.held[later] is none }
+
     material = @match_sold_as(bin, other) else continue
     choice = @bins.first_spare(@buyers, buyer => buyer.material == material) else continue
     @bins.put(bin, choice)

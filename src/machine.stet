@@ -127,6 +127,12 @@ pub fn Machine.can_turn_to(self, other: Machine) -> Bool {
   }
 }
 
+// Turning a dial doesn't change which settings it can reach.
+pub proof fn reaches_the_same(machine: Machine, turned: Machine) {
+  require machine.can_turn_to(turned)
+  claim every other: Machine { machine.can_turn_to(other) == turned.can_turn_to(other) }
+}
+
 fn next_notch<T: Equal + Copy>(dial: [T], setting: T, turn: Turn) -> T {
   at = dial.find(setting) else panic("a machine's setting is always a notch on its dial")
   dial[(at + turn.notches).floor_mod(dial.size)]

@@ -42,6 +42,13 @@ pub fn Slots.first_spare<T>(self, things: [T], suits: fn(T) -> Bool) -> Size? {
   none
 }
 
+// Either an earlier slot has the thing, or this slot has it or one with a lower number.
+pub spec fn Slots.did_not_pass_over(self, thing: Int, slot: Int) -> Bool {
+  0 <= slot < @held.size
+    and ((@held[slot] is some(chosen) and chosen <= thing)
+      or any earlier in 0..slot { @held[earlier] == thing })
+}
+
 // If the thing was in another slot, it trades places with whatever is in this one.
 pub fn Slots.put(edit self, slot: Size, thing: Size) {
   require slot < @held.size
