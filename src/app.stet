@@ -355,7 +355,6 @@ pub fn App.bring_back_best_line(edit self) {
 pub fn App.bring_back_starting_line(edit self) {
   claim @has_changed_line(old self) and @morning().line == week[@day].line
 
-  proof every_dial_starts_on_a_notch()
   @change_line(@today().line)
 }
 

@@ -196,9 +196,6 @@ fn Line.set_pads_like(edit self, other: Line) {
     prove every done in 0..pad { @pads.held[done] == before.pads.held[done] }
     prove every done in 0..pad { @machine_at(done) == before.machine_at(done) }
     prove @has_pad_like(other, pad)
-    prove every done in 0..pad {
-      before.has_pad_like(other, done) and @has_pad_like(other, done)
-    }
   }
 }
 
@@ -208,6 +205,7 @@ fn Line.set_bins_like(edit self, other: Line) {
 
   @bins = Slots.empty(@belt.bin_count())
   for bin in 0..@belt.bin_count() {
+    // The bins to the left are settled, and the rest still go to the tip.
     invariant every done in 0..bin { @has_bin_like(other, done) }
     invariant every later in bin..@bins.held.size { @bins.held[later] is none }
 
