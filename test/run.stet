@@ -1,6 +1,6 @@
 // Types into the built program, PROGRAM, on a terminal of its own, and checks what it draws.
 // It plays Monday: a run, a look at a stray, and then the win. Then it wins Sunday, kills
-// the game, and finds both wins in the next.
+// the game, and finds both wins in the next, where it tries Saturday's line on Sunday.
 import exec
 import net
 import settings
@@ -70,6 +70,10 @@ fn main() {
   screen = tui.Pane.new(80, 24, 0)
   wait_for(next_terminal, edit screen, "step 0  0¢ goal 120¢ record 131¢ ★TWTFS★")
   next_terminal.add("ste".bytes)
+  wait_for(next_terminal, edit screen, "131¢ goal")
+  next_terminal.add("y".bytes)
+  wait_for(next_terminal, edit screen, "A Blower drops what is under 100 g")
+  next_terminal.add("ue".bytes)
   wait_for(next_terminal, edit screen, "131¢ goal")
   next_terminal.add("q".bytes)
   if exit_of(next) != 0 { panic("it didn't end cleanly") }
