@@ -41,6 +41,12 @@ Ctrl-C work.
 | `n` `p` | The next day, or the one before |
 | `?` `q` | Help, and quit |
 
+`y` copies yesterday's present line, and one `u` undoes it. Each pad gets the kind of machine that's on
+yesterday's pad of the same letter, with the same dial. If two pads want today's only machine of a
+kind, the earlier letter gets it. The last bin is sold as yesterday's last is, and the others as
+yesterday's others are, from the left. Where today has no such machine or buyer, the pad is left empty
+or the bin goes to the tip.
+
 Below the station, a pad lists all that reaches it in a whole morning, marked with what it does to
 each piece. A bin lists what has landed so far.
 
@@ -86,6 +92,12 @@ The proofs are about the game's state, and stop short of the screen. None of the
   it. The moves behind `s` and `t` give the starting line and the best line. All three stop the belt
   at step 0, and leave the cursor, the bests and the other days alone. With nothing to change, they
   do nothing at all. (src/app.stet)
+- The move behind `y` is one such change, so it leaves the other days and every best alone, and does
+  nothing at all if the line comes out the same. Each pad is then empty, or has the machine and dial
+  of yesterday's pad of that letter. Each bin goes to the tip, or to today's buyer of what its match
+  is sold as. A machine or a buyer that would suit is only passed over, for a higher number or for
+  none, if an earlier pad or bin has it. A machine that ends up off the belt keeps its dial.
+  (src/line.stet, src/app.stet)
 - The text that's written for any game is accepted when it's read back, and gives the same day, lines,
   best lines and bests. Getting it to the disk and back is only tested. (src/progress.stet,
   src/app.stet)
@@ -121,8 +133,10 @@ The proofs are about the game's state, and stop short of the screen. None of the
   while following a stray.
 - That the view is told the window's real size, that keys pressed in a small window aren't kept for
   later, and that the belt then runs on. (src/view.tests, src/main.tests)
-- That `s`, `t` and `u` make those moves, and do nothing in the help or while following a stray. The
-  reminder of a day's best, and the state that a saved game opens in, are only tested too.
+- That `s`, `t`, `y` and `u` make those moves, and do nothing in the help or while following a stray.
+  The reminder of a day's best, and the state that a saved game opens in, are only tested too.
+- That a save from an earlier version opens as it was. One real file is kept for that.
+  (src/progress.tests)
 - Where the file is, that each change is saved, each refusal and its message, the lock, "Not saved"
   and the last try on quitting. Whole games run on a simulated machine, where they're killed, lose
   power and meet a failing disk as they start and as they save. (src/save_file.tests)
