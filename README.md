@@ -66,7 +66,10 @@ can be left there. The game won't start on a file that's damaged or in use, or w
 and it says why. If a save fails during play, "Not saved" shows until a later one works.
 
 ## What's proved
-The proofs are about the game's state, and stop short of the screen. None of them rules out a panic.
+The proofs are about the game's state and its moves. Which key makes which move, what the screen
+shows, and getting a save to the disk and back are only tested. So is the check of which kind a
+machine is and which notches its dial has, which the rules on `y` and on lines rely on. No proof
+rules out a crash.
 
 - At every step, the pieces that have left the cart weigh exactly what was delivered, in total and
   for each material, whatever has been crushed. Each is on a pad or in a bin of that day's line, and
@@ -88,21 +91,20 @@ The proofs are about the game's state, and stop short of the screen. None of the
 - A day's best is just what its best line earns in any finished morning, and is 0¢ if it has none.
   That holds of a game that's resumed too, whatever the file held. The best line only changes when the
   best rises, to the line that raised it. (src/app.stet, src/morning.stet)
-- Each change of line is added to its day's history, and undoing gives back exactly the line before
-  it. The moves behind `s` and `t` give the starting line and the best line. All three stop the belt
-  at step 0, and leave the cursor, the bests and the other days alone. With nothing to change, they
-  do nothing at all. (src/app.stet)
-- The move behind `y` is one such change, so it leaves the other days and every best alone, and does
-  nothing at all if the line comes out the same. Each pad is then empty, or has the machine and dial
-  of yesterday's pad of that letter. Each bin goes to the tip, or to today's buyer of what its match
-  is sold as. A machine or a buyer that would suit is only passed over, for a higher number or for
-  none, if an earlier pad or bin has it. A machine that ends up off the belt keeps its dial.
+- Undoing (`u`) gives back exactly the line that stood before the day's last change. `s` gives the
+  starting line, and `t` the best line. (src/app.stet)
+- After `y`, each pad is empty or has the machine and dial of yesterday's pad of that letter. Each bin
+  goes to the tip, or to today's buyer of what yesterday's matching bin is sold as. A pad whose match
+  has a machine gets the lowest-numbered one of that kind that no earlier pad has, if there is one.
+  Bins get buyers in the same way. A machine that ends up off the belt keeps its dial.
   (src/line.stet, src/app.stet)
-- The text that's written for any game is accepted when it's read back, and gives the same day, lines,
-  best lines and bests. Getting it to the disk and back is only tested. (src/progress.stet,
-  src/app.stet)
-- Every line in a game, even a resumed one, has its own day's belt, buyers and machines, with each
-  dial on a notch. (src/app.stet, src/line.stet)
+- `u`, `s`, `t` and `y` stop the belt at step 0, and leave the cursor, every best and the other days
+  alone. With nothing to change, they do nothing at all. One undo takes back all of an `s`, a `t` or
+  a `y`. (src/app.stet)
+- The text that's saved for any game is accepted when it's read back, and gives the same day, lines,
+  best lines and bests. (src/progress.stet, src/app.stet)
+- Every line in a game, even a resumed one, has its own day's belt and buyers. Its machines pass the
+  check that they're that day's, with each dial on a notch. (src/app.stet, src/line.stet)
 - Changing the day leaves every day's line and step alone, and puts the cursor on a place that the new
   day has. (src/app.stet)
 - None of a day's machines is on two pads, and none of its buyers has two bins. Moving one, or taking
@@ -112,26 +114,29 @@ The proofs are about the game's state, and stop short of the screen. None of the
   moves a stop at a time along its own trail. (src/inquiry.stet)
 - A bin is judged spoiled only if the morning is over and the bin earns nothing. It's judged pure
   enough just when it meets its buyer's purity. (src/inquiry.stet)
-- Each piece that's found for a pad is one that the machines really bring there from the cart, in that
-  condition. The pad's list has each kind that was found just once, with its count and what that
-  pad's machine does to it. (src/morning.stet, src/listing.stet)
+- A pad lists only pieces that the machines really bring there from the cart, in that condition. Each
+  kind is listed once, marked with what that pad's machine does to it. That no piece is missed or
+  counted twice is only tested. (src/morning.stet, src/listing.stet)
 - A list's pages, one after another, are the whole list. One of ten kinds or fewer is a single page,
   and a longer one has at most nine to a page. Turning the page goes to the next, or from the last to
   the first, and changes nothing else. The list is on its first page after the cursor has moved, the
   day has changed or what's listed has changed. (src/listing.stet, src/app.stet)
-- When the view is told that the window is under 80 by 24, no key or beat changes the game.
-  (src/view.stet)
+- While the window is under 80 by 24, no key changes the game, and a running belt waits. Reading the
+  window's size is only tested. (src/view.stet)
 
 ## What's only tested
 - That a machine's test is the one that its label and its rule display, and that the reason it gives
   in a trail is true. Every notch of every dial is tried, with pieces on both sides of its limit.
-- That a dial turns the machine at the cursor, and that a changed line gets that day's cartload.
+- That a dial turns the machine at the cursor.
+- That the check of a machine's kind and notches accepts just the settings that its dial goes
+  through. It's what refuses a save with another day's machine, or a dial that's off its notches.
+  (src/machine.tests)
 - That the belts lead to the right places, against a plain model.
 - That every piece that reaches a pad is found, and found once, against that model and against the
   morning's trails. The order of a list, and a bin's entries, are only tested too.
 - That a list keeps its page when nothing in it changes, and that `m` does nothing in the help or
   while following a stray.
-- That the view is told the window's real size, that keys pressed in a small window aren't kept for
+- That the game reads the window's real size, that keys pressed in a small window aren't kept for
   later, and that the belt then runs on. (src/view.tests, src/main.tests)
 - That `s`, `t`, `y` and `u` make those moves, and do nothing in the help or while following a stray.
   The reminder of a day's best, and the state that a saved game opens in, are only tested too.
