@@ -50,3 +50,57 @@ All of it was on the built program, in a pseudo-terminal.
   No earlier win was lost, and the failed write was reported.
 - Thousands of keys at once, a paste, Esc with a quick second key, windows from 0 by 0 to 500 by 200
   while the belt ran, and the materials' colours on terminals with 16, 256 and none.
+
+## 2027-01-08, a second review, of d555a55
+This looked where the first didn't. It found two slight bugs, and neither loses any work. The code
+hasn't changed, so the bug above is still open, and is still the worst.
+
+### Bug: Backspace does nothing on a terminal that sends it as Ctrl-H
+Use such a terminal (tried with `TERM=vt100` and `stty erase ^H`). In a new game press Enter, Space
+three times, and Backspace, which is then the byte 8.
+
+**Right answer:** step 2. NOTES.md says that Backspace does what `b` does.
+
+**What it did:** it stayed at step 3. The more usual byte 127 works.
+
+### Bug: a first start that's interrupted can leave a save, so the help is skipped
+Start with no save, and send SIGINT, SIGTERM or SIGKILL within the first 10 ms. Then start again.
+
+**Right answer:** a new game, which opens on the help. NOTES.md says that until the first change
+there's no file.
+
+**What it did:** 40 of 1,500 tries left a save, and a game that's started on one opens on Monday
+without the help. A player would seldom hit so short a moment.
+
+### For the owner to decide
+- **One wrong key and a quit lose a line that isn't a day's best.** On Monday press `2` ↓ `1`, which
+  sets out the winning line, and then `y` or `s`, and `q`. After a restart neither `u` nor `t` brings
+  it back. README.md does say that undo stops at the start of the sitting. Should a save keep the
+  line before?
+- **An open game follows a folder's link to someone else's save.** Run with `--save current/save`,
+  where `current` is a symbolic link. Point it at a folder whose save has Monday's ★, and press `+`.
+  That ★ is overwritten without a word. This is kin to the first review's bug and its copied-in
+  save, so try it when those are mended.
+- **The help holds a running belt,** which runs on by itself once the help is closed. That's harmless,
+  but neither README.md nor NOTES.md says so.
+
+### What was tried
+All of it was on the built program, in a pseudo-terminal or tmux, and nothing else went wrong.
+- Twelve random games saved by the version before `y` (e2c221f), and opened in both versions. Every
+  day's screen was the same, at the start, at the end and on its best line.
+- Twelve games of random keys in real time, among the beats of a running belt. Each came back the
+  same after a restart.
+- One sitting of 30,000 changes and as many undos. It averaged at most 3 ms a key, and used 25 MB.
+- Ctrl-Z with the belt running, and then a second game, a resize, `fg`, `bg` and `kill`.
+- 972 stops on strays' trails with `NO_COLOR`, on side belts and in overflowing heaps. A piece was
+  picked out at every one.
+- Esc with each of the game's keys right behind it, on all three pages. The arrows' and Enter's other
+  codes, function keys, a terminal's replies, and `TERM` as dumb, vt100, linux or unset.
+- The game piped into itself, and with each standard stream closed or redirected. The save was
+  unharmed. Piped input is refused as "the path or the operation is invalid", which says little.
+- Saves that were reformatted, with CRLF or a byte-order mark, which open. Those with a repeated key,
+  a fraction or a huge number are refused. A save keeps its mode.
+- A lock file that's a pipe, a folder or a link, a link at each level of the usual path, and the
+  working folder renamed during play.
+
+Not tried: a file or folder that the player may not write, since this review ran as root.
