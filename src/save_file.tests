@@ -286,3 +286,111 @@ test "whatever fails as a game starts, its save is left as it was" with scenario
     expect play(start_game(), "").contains("★TWTFSS")
   })
 }
+
+// The games below keep their save in the folder d, where other things happen to it.
+const in_d = "--save d/save"
+const monday_win = "s2{down}1e"
+const changed = "something else changed it"
+
+// Leaves the help if it shows, and types the keys.
+fn game_in_d(keys: Str) -> HostProcess {
+  game = start_game(in_d)
+  if play(game, "").contains("Press Enter to play") { _ = play(game, "\r") }
+  expect not play(game, keys).contains("Not saved")
+  game
+}
+
+fn expect_a_star_on_restart() { expect play(start_game(in_d), "").contains("★TWTFSS") }
+
+// What the game printed once the terminal was back.
+fn parting_words(game: HostProcess) -> Text {
+  afterward = game.terminal_output().cut_text("\x1b[?1049l").1 else panic("it kept the screen")
+  afterward.cut_text("sorting-belt: ").1?.trim() else ""
+}
+
+fn quit_unsaved(game: HostProcess, reason: Str) {
+  game.type_text("q")
+  expect game.wait_for_exit(1s) == 1
+  expect parting_words(game) == "d/save: couldn't save your latest changes: {reason}"
+}
+
+fn remove(path: Path) { main_host().run_function(() => io.remove_tree(path)) }
+
+fn point(link: Path, target: Path) {
+  main_host().run_function(() => {
+    io.remove(link)
+    file_details.make_symlink(target, link)
+  })
+}
+
+fn restore_d_from_a_copy() {
+  save = read_file("d/save")
+  remove("d")
+  write_file("d/save.lock", "")
+  if save is some(text) { write_file("d/save", text) }
+}
+
+test "a game that has lost its lock doesn't wipe out a second game's win" with scenarios {
+  loss = each(0..3)
+  on_a_machine(() => {
+    first = game_in_d("+")
+    match loss {
+      0 => {
+        remove("d")
+        expect play(first, "+").contains("Not saved")
+      }
+      1 => remove("d/save.lock")
+      else => restore_d_from_a_copy()
+    }
+
+    quit(game_in_d(monday_win))
+    expect play(first, "+").contains("Not saved")
+    quit_unsaved(first, changed)
+    expect_a_star_on_restart()
+  })
+}
+
+test "a save that's copied in is left alone, until the game's own is put back" with scenarios {
+  on_a_machine(() => {
+    game = game_in_d("+")
+    kept = read_file("d/save") else panic("it didn't save")
+    write_file("d/save", save_after(monday_win))
+    expect play(game, "+").contains("Not saved") and read_file("d/save") == save_after(monday_win)
+
+    write_file("d/save", kept)
+    expect play(game, "+") == screen_after("+++")
+    quit(game)
+    expect play(start_game(in_d), "").contains("< 25 cm")
+  })
+}
+
+test "a link that's pointed at another save doesn't lead the game to overwrite it" with scenarios {
+  is_folder = each(true, false)
+  on_a_machine(() => {
+    main_host().run_function(() => io.make_folders(if is_folder { "one" } else { "d" }))
+    write_file("two/save", save_after(monday_win))
+    if is_folder { point("d", "one") } else { point("d/save", "../mine") }
+    game = game_in_d("+")
+
+    if is_folder { point("d", "two") } else { point("d/save", "../two/save") }
+    expect play(game, "+").contains("Not saved")
+    quit_unsaved(game, changed)
+    expect read_file("two/save") == save_after(monday_win)
+  })
+}
+
+test "a save that's copied in before a new game's first change is left alone" with scenarios {
+  is_changed = each(true, false)
+  on_a_machine(() => {
+    game = game_in_d("")
+    write_file("d/save", save_after(monday_win))
+    if is_changed {
+      expect play(game, "+").contains("Not saved")
+      quit_unsaved(game, changed)
+    } else {
+      quit(game)
+    }
+
+    expect_a_star_on_restart()
+  })
+}
