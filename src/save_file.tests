@@ -1,7 +1,8 @@
 // These tests run whole games as processes, on a simulated machine whose disk outlasts them.
+import sim
 import extra/tui { Pane }
 import server/scenarios {
-  HostProcess, main_host, read_file, set_disk_fault, start_command, wait, write_file,
+  HostProcess, becomes_true, main_host, read_file, set_disk_fault, start_command, wait, write_file,
 }
 import ./main
 import ./playing { Player, down, right, screen_after, sunday_solution }
@@ -393,4 +394,141 @@ test "a save that's copied in before a new game's first change is left alone" wi
 
     expect_a_star_on_restart()
   })
+}
+
+// What may happen to d while games are open. `copy_in` picks one of the things that the save has
+// held so far, or a stranger's save, or junk.
+type Meddling =
+  | remove_save
+  | remove_lock
+  | remove_folder
+  | restore_folder
+  | swap_folder
+  | make_save_a_link
+  | copy_in(u8)
+
+fn meddle(meddling: Meddling, copies: [Text]) {
+  match meddling {
+    :remove_save => remove("d/save")
+    :remove_lock => remove("d/save.lock")
+    :remove_folder => remove("d")
+    :restore_folder => restore_d_from_a_copy()
+    :swap_folder => main_host().run_function(() => {
+      for folder in ["d", "other"] { io.make_folders("./{folder}") }
+      _ = io.swap("d", "other")
+    })
+    :make_save_a_link => if has_folder() { point("d/save", "../elsewhere") }
+    :copy_in(choice) => if has_folder() {
+      main_host().run_function(() => io.save("d/save", copies[choice % copies.size]))
+    }
+  }
+}
+
+fn has_folder() -> Bool { main_host().run_function(() => io.exists("d")) }
+
+// An open game, beside the same game with no disk. `own` is what it last read or wrote.
+type Watched { game: HostProcess, player: Player, own: Text? }
+
+// Returns none if the game is refused.
+fn Watched.start() -> Watched? {
+  found = read_file("d/save")
+  game = start_game(in_d)
+  expect read_file("d/save") == found
+  if game.exit_code() is not none { return none }
+
+  var player = Player.new()
+  if found is some(text) {
+    player.app = App.resume(progress.decode(text))
+  } else {
+    _ = play(game, "\r")
+  }
+
+  Watched { game, player, own: found }
+}
+
+fn Watched.latest(self) -> Text { progress.encode(@player.app.progress()) }
+
+// Nothing of anyone else's would be lost.
+fn Watched.may_save_over(self, found: Text?) -> Bool {
+  has_folder() and (found is none or found == @own or found == @latest())
+}
+
+fn Watched.change(edit self, key: Str) {
+  found = read_file("d/save")
+  _ = @player.press(key)
+  @player.is_saved = @may_save_over(found)
+  if @player.is_saved { @own = @latest() }
+
+  expect play(@game, key) == @player.look().text()
+  expect read_file("d/save") == if @player.is_saved { @own } else { found }
+}
+
+type Seat = Size where it < 2
+type Step = open(Seat) | turn_dial(Seat) | turn_day(Seat) | kill(Seat) | meddle(Meddling)
+type Steps = List<Step> where it.size <= 12
+
+test "whatever happens to the save, two games write over only their own" (steps: Steps)
+    with scenarios {
+  on_a_machine(() => {
+    var seats: List<Watched?> = [Watched.start(), none]
+    var copies: List<Text> = [save_after(monday_win), "", "junk"]
+    for step in steps + [Step.turn_dial(0), Step.turn_dial(1)] {
+      match step {
+        :open(seat) => if seats[seat] is none { seats[seat] = Watched.start() }
+        :turn_dial(seat) => if edit seats[seat] is some(watched) { watched.change("+") }
+        :turn_day(seat) => if edit seats[seat] is some(watched) { watched.change("n") }
+        :kill(seat) => if seats[seat].take() is some(watched) { watched.game.signal(:kill) }
+        :meddle(meddling) => meddle(meddling, copies)
+      }
+
+      if read_file("d/save") is some(text) { copies.push_unique(text) }
+    }
+  })
+}
+
+test "of two games that save at once, one is saved and the other says that it isn't"
+    with scenarios {
+  operation = each(1..=60)
+  on_a_machine(() => {
+    first = game_in_d("+")
+    remove("d/save.lock")
+    second = game_in_d("")
+    (_, interruption) =
+      sim.pause_at_file_operation(operation, 1m, () => play(first, "+"), _ => { play(second, "n") })
+
+    if operation == 60 { expect interruption is none }  // So no operation was left out.
+    if interruption is none { _ = play(second, "n") }
+
+    wait(5s)
+    is_first_saved = not play(first, "").contains("Not saved")
+    expect play(second, "").contains("Not saved") == is_first_saved
+    expect read_file("d/save") == save_after(if is_first_saved { "++" } else { "+n" })
+  })
+}
+
+test "a save that's copied in while a game waits for a slow disk is left alone" with scenarios {
+  saved: Text? = each(none, save_after("+"))
+  is_starting = each(true, false)
+  on_a_machine(() => {
+    if saved is some(text) { write_file("d/save", text) }
+    open_game: HostProcess? = if is_starting { none } else { game_in_d("") }
+    set_disk_fault(:slow(2s))
+    if open_game is some(game) {
+      game.type_text("+")
+    } else {
+      _ = start_command(in_d, has_terminal: true)
+    }
+
+    // The game has written what it means to put in place, and is waiting for that to be synced.
+    expect becomes_true(1m, has_a_draft)
+    main_host().edit_disk(disk => disk.write_file("d/save", save_after(monday_win)))
+    wait(1m)
+    expect read_file("d/save") == save_after(monday_win)
+  })
+}
+
+fn has_a_draft() -> Bool {
+  main_host().edit_disk(disk => disk.files.any((name, bytes) => {
+    name.contains("d/.save") and not bytes.is_empty()
+  }))
 }
