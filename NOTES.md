@@ -33,7 +33,8 @@
     that it couldn't save.
 19. Undoing a change gives back exactly the line that stood before it.
 20. Killing the game loses at most the change under way, and never leaves half a file.
-21. A file that's refused is left as it was, and no two games use one file at once.
+21. A file that's refused is left as it was, and a game never writes over a save that something
+    else has changed.
 22. `y` never changes another day, or any day's best.
 23. A game that an earlier version saved still opens just as it was.
 
@@ -100,11 +101,19 @@
   and nothing to undo.
 - The game refuses to start if the file can't be read, is empty or cut short, isn't a save, or holds
   a day or a line that the player couldn't have reached. A best line that earns nothing is one of
-  those. It also refuses if it can't save there, or if another game is using the file, even through
-  a symbolic link. It exits with 1 before taking the screen, and its message names the file, says
-  what's wrong and mentions `--save`.
+  those. It also refuses if it can't save there, or if another game holds the file's lock, even
+  through a symbolic link. It exits with 1 before taking the screen, and its message names the file,
+  says what's wrong and mentions `--save`.
 - An empty XDG_STATE_HOME counts as unset. With no HOME either, the game asks for `--save`.
 - Missing folders are made at the start. If the folder is removed during play, saves fail.
+- A save fails, and leaves the file as it is, if that holds anything but what the game last read or
+  wrote. The reason given is "something else changed it". Nothing is merged or loaded during play.
+  - Files are compared byte for byte, so a copy is no obstacle. Nor is a missing file, or one that
+    already holds just what's being saved.
+  - A save that met a failing disk may have been written, so it counts as the game's own too, until
+    a later one works.
+  - Each save goes to wherever the file's name then leads, even if a link has been changed.
+  - A save waits a second for another game's that's under way, and then fails.
 - After a save fails, play goes on, and "Not saved" shows on every page until a later one works. Each
   change tries again, and so does `q`. If that fails too, the game restores the terminal, says why
   and exits with 1. Ctrl-C and signals also try once more and say why, but keep their own status.

@@ -9,7 +9,7 @@ import system
 import terminal
 import extra/term_ui as ui
 import ./app { App }
-import ./save_file { SaveFile, Saver }
+import ./save_file { OwnSaves, SaveFile, Saver, Versions }
 import ./view
 
 // Down the Sorting Belt: a puzzle about ordering the machines of a recycling station.
@@ -66,6 +66,11 @@ pub fn main() -> u8 {
     )
   }
 
+  with OwnSaves = Versions {} { play(folder, path) }
+}
+
+// Plays the game that's saved at `path`, and returns the exit status.
+fn play(folder: Path, path: Path) -> u8 {
   (file, app) = save_file.open(folder, path) catch refusal {
     return complain("{path.display()}: {refusal.message()}. To use another file, pass --save FILE.")
   }
@@ -77,7 +82,8 @@ pub fn main() -> u8 {
 
   sitting.saver.save_if_behind(file, sitting.app.progress())
   if sitting.saver.failure is some(e) {
-    status = complain("{path.display()}: couldn't save your latest changes: {e.reason}")
+    reason = save_file.explain(e)
+    status = complain("{path.display()}: couldn't save your latest changes: {reason}")
     if ending is :quit { return status }
   }
 

@@ -1,11 +1,22 @@
 // The file that a game is kept in. No other module touches the disk.
+import file_changes { Snapshot }
 import file_details
 import io
 import ./app { App }
 import ./progress { Flaw, Progress }
 
-// No other game can use the file until this is dropped.
+// No other game starts on the file until this is dropped, unless the lock is removed or replaced.
 pub type SaveFile { path: Path, lock: io.Lock }
+
+// What the game last read from the file or wrote to it, and anything that it may have written
+// since. A panic in the view takes back the view's state but not the disk's, so this is kept apart.
+pub shared port OwnSaves = Versions { get, set }
+
+pub data Versions { all: List<List<u8>> = [] }
+
+pub fn Versions.get(self) -> List<List<u8>> { @all }
+
+pub fn Versions.set(edit self, take all: List<List<u8>>) { @all = all }
 
 pub type Refusal = in_use | unreadable(io.Error) | unwritable(io.Error) | flawed(Flaw)
 
@@ -34,12 +45,16 @@ pub fn open(folder: Path, name: Path) -> (SaveFile, App) {
 
   // The only sure way to know that saving works is to do it. This leaves things as they were.
   {
-    io.save(file.path, contents else progress.encode(app.progress()).into_bytes())
-    if contents is none { io.remove(file.path) }
+    trial = contents else progress.encode(app.progress()).into_bytes()
+    Snapshot { bytes: contents }.replace_if_unchanged(file.path, trial)
+    if contents is none {
+      Snapshot { bytes: trial }.remove_if_unchanged(file_details.resolve_link(file.path))
+    }
   } catch e {
     fail Refusal.unwritable(e)
   }
 
+  if contents is some(saved) { OwnSaves.set([saved]) }
   (file, app)
 }
 
@@ -49,11 +64,12 @@ fn reserve(folder: Path, name: Path) -> SaveFile {
   if found is some(stat) and stat.kind is not :file { fail Refusal.flawed(:not_a_save) }
 
   // Each save is a new file, so the lock is on one beside it. Two games that reach the save by
-  // different links have to meet at the same lock.
+  // different links have to meet at the same lock. But saves go by `name`, as the next start will,
+  // since a link may be changed during play.
   {
     io.make_folders(folder)
-    path = file_details.resolve_link(name)
-    SaveFile { lock: io.lock("{path}.lock", 0s), path }
+    target = file_details.resolve_link(name)
+    SaveFile { lock: io.lock("{target}.lock", 0s), path: name }
   } catch e {
     fail if e.reason is :busy { Refusal.in_use } else { Refusal.unwritable(e) }
   }
@@ -64,6 +80,35 @@ fn SaveFile.read(self) -> List<u8>? {
     if e.reason is :missing { return none }
     fail if e.reason is :too_large { Refusal.flawed(:not_a_save) } else { Refusal.unreadable(e) }
   }
+}
+
+// Games that share a file take turns to save, and one that's stuck mustn't freeze another.
+const wait_for_turn = 1s
+
+// Fails with :changed if the file holds anything but this game's own, or these very contents.
+fn SaveFile.replace(self, contents: List<u8>) {
+  before = OwnSaves.get()
+  allowed = before + [contents]
+  OwnSaves.set(allowed)
+  io.update(@path, max_bytes, wait_for_turn, found => {
+    if found is some(held) and not allowed.any(own => own == held) {
+      fail io.error(@path, :changed)
+    }
+
+    contents
+  }) catch e {
+    // A failing disk may report :other after the new file has taken its place.
+    if e.reason is not :other { OwnSaves.set(before) }
+    fail e
+  }
+
+  OwnSaves.set([contents])
+}
+
+// Says why a save failed. No game leaves anything there but a small file.
+pub fn explain(failure: io.Error) -> Text {
+  is_foreign = failure.reason is :changed | :too_large | :is_folder | :not_file
+  if is_foreign { "something else changed it" } else { "{failure.reason}" }
 }
 
 // What the latest save tried to write, and why it failed, if it did.
@@ -84,5 +129,5 @@ pub fn Saver.save_if_behind(edit self, file: SaveFile, take latest: Progress) {
 fn Saver.save(edit self, file: SaveFile, take latest: Progress) {
   @tried = latest
   @failure = none
-  io.save(file.path, progress.encode(@tried)) catch e { @failure = e }
+  file.replace(progress.encode(@tried).into_bytes()) catch e { @failure = e }
 }

@@ -424,6 +424,12 @@ fn meddle(meddling: Meddling, copies: [Text]) {
   }
 }
 
+// Unlike `read_file`, this follows a link.
+fn read_save() -> Text? {
+  main_host()
+    .run_function(() => io.read_text("d/save") catch io.Error { reason: :missing, .. } { none })
+}
+
 fn has_folder() -> Bool { main_host().run_function(() => io.exists("d")) }
 
 // An open game, beside the same game with no disk. `own` is what it last read or wrote.
@@ -431,9 +437,9 @@ type Watched { game: HostProcess, player: Player, own: Text? }
 
 // Returns none if the game is refused.
 fn Watched.start() -> Watched? {
-  found = read_file("d/save")
+  found = read_save()
   game = start_game(in_d)
-  expect read_file("d/save") == found
+  expect read_save() == found
   if game.exit_code() is not none { return none }
 
   var player = Player.new()
@@ -454,13 +460,13 @@ fn Watched.may_save_over(self, found: Text?) -> Bool {
 }
 
 fn Watched.change(edit self, key: Str) {
-  found = read_file("d/save")
+  found = read_save()
   _ = @player.press(key)
   @player.is_saved = @may_save_over(found)
   if @player.is_saved { @own = @latest() }
 
   expect play(@game, key) == @player.look().text()
-  expect read_file("d/save") == if @player.is_saved { @own } else { found }
+  expect read_save() == if @player.is_saved { @own } else { found }
 }
 
 type Seat = Size where it < 2
@@ -481,7 +487,7 @@ test "whatever happens to the save, two games write over only their own" (steps:
         :meddle(meddling) => meddle(meddling, copies)
       }
 
-      if read_file("d/save") is some(text) { copies.push_unique(text) }
+      if read_save() is some(text) { copies.push_unique(text) }
     }
   })
 }
@@ -531,4 +537,55 @@ fn has_a_draft() -> Bool {
   main_host().edit_disk(disk => disk.files.any((name, bytes) => {
     name.contains("d/.save") and not bytes.is_empty()
   }))
+}
+
+test "a folder, a pipe or a huge file in the save's place is left alone" with scenarios {
+  kind = each(0..3)
+  on_a_machine(() => {
+    game = game_in_d("+")
+    remove("d/save")
+    match kind {
+      0 => write_file("d/save/inside", "")
+      1 => main_host().run_function(() => file_details.make_pipe("d/save", 0o600))
+      else => write_file("d/save", " ".repeat(2 << 20))
+    }
+
+    before = main_host().run_function(() => io.stat("d/save"))
+    expect play(game, "+").contains("Not saved")
+    quit_unsaved(game, changed)
+    expect main_host().run_function(() => io.stat("d/save")) == before
+  })
+}
+
+test "whatever fails in a save, the game doesn't take what it wrote for another's" with scenarios {
+  keys: Text = each("", "+")
+  on_a_machine(() => {
+    game = game_in_d(keys)
+    simulate(except: [:crash, :power_loss], () => _ = play(game, "+"))
+    wait(1m)
+
+    // A panic takes back its key, so the dial may or may not have turned.
+    expect play(game, "sn") == screen_after("n") and read_file("d/save") == save_after("n")
+  })
+}
+
+test "a signal at any point of a save loses nothing, and nothing is said" with scenarios {
+  operation = each(1..=60)
+  on_a_machine(() => {
+    game = game_in_d("+")
+    (_, interruption) = sim.pause_at_file_operation(
+      operation,
+      1m,
+      () => play(game, "+"),
+      _ => {
+        game.signal(:term)
+        wait(1ms)
+      },
+    )
+
+    if operation == 60 { expect interruption is none }  // So no operation was left out.
+    if interruption is none { game.signal(:term) }
+    expect game.wait_for_exit(1s) == 143 and parting_words(game) == ""
+    expect read_file("d/save") == save_after("++")
+  })
 }
