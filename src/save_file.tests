@@ -309,10 +309,26 @@ fn parting_words(game: HostProcess) -> Text {
   afterward.cut_text("sorting-belt: ").1?.trim() else ""
 }
 
-fn quit_unsaved(game: HostProcess, reason: Str) {
-  game.type_text("q")
-  expect game.wait_for_exit(1s) == 1
-  expect parting_words(game) == "d/save: couldn't save your latest changes: {reason}"
+// Ctrl-C and the signals keep their own status, whether or not the game is saved.
+table Exit  | status: Int | unsaved_status: Int {
+  q         | 0           | 1
+  ctrl_c    | 130         | 130
+  terminate | 143         | 143
+  hang_up   | 129         | 129
+}
+
+// `reason` is why the game has to say that it couldn't save, or none if it has to say nothing.
+fn leave(game: HostProcess, exit: Exit, reason: Text?) {
+  match exit {
+    :q => game.type_text("q")
+    :ctrl_c => game.type_text("\x03")
+    :terminate => game.signal(:term)
+    :hang_up => game.signal(:hup)
+  }
+
+  expect game.wait_for_exit(1s) == if reason is none { exit.status } else { exit.unsaved_status }
+  expect parting_words(game)
+    == if reason is some(why) { "d/save: couldn't save your latest changes: {why}" } else { "" }
 }
 
 fn remove(path: Path) { main_host().run_function(() => io.remove_tree(path)) }
@@ -346,7 +362,7 @@ test "a game that has lost its lock doesn't wipe out a second game's win" with s
 
     quit(game_in_d(monday_win))
     expect play(first, "+").contains("Not saved")
-    quit_unsaved(first, changed)
+    leave(first, :q, changed)
     expect_a_star_on_restart()
   })
 }
@@ -375,7 +391,7 @@ test "a link that's pointed at another save doesn't lead the game to overwrite i
 
     if is_folder { point("d", "two") } else { point("d/save", "../two/save") }
     expect play(game, "+").contains("Not saved")
-    quit_unsaved(game, changed)
+    leave(game, :q, changed)
     expect read_file("two/save") == save_after(monday_win)
   })
 }
@@ -387,12 +403,33 @@ test "a save that's copied in before a new game's first change is left alone" wi
     write_file("d/save", save_after(monday_win))
     if is_changed {
       expect play(game, "+").contains("Not saved")
-      quit_unsaved(game, changed)
+      leave(game, :q, changed)
     } else {
       quit(game)
     }
 
     expect_a_star_on_restart()
+  })
+}
+
+test "a save that was removed is written again as the game ends" with scenarios {
+  (exit, is_resumed) = (each(Exit.all), each(false, true))
+  on_a_machine(() => {
+    if is_resumed { write_file("d/save", save_after(monday_win)) }
+    game = game_in_d(if is_resumed { "" } else { monday_win })
+    remove("d/save")
+    leave(game, exit, none)
+    expect_a_star_on_restart()
+  })
+}
+
+test "a game that ends with its folder gone, or another save in place, says so" with scenarios {
+  (exit, other): (Exit, Text?) = (each(Exit.all), each(none, save_after("n")))
+  on_a_machine(() => {
+    game = game_in_d(monday_win)
+    if other is some(text) { write_file("d/save", text) } else { remove("d") }
+    leave(game, exit, if other is none { "no such file or folder" } else { changed })
+    expect read_file("d/save") == other
   })
 }
 
@@ -552,7 +589,7 @@ test "a folder, a pipe or a huge file in the save's place is left alone" with sc
 
     before = main_host().run_function(() => io.stat("d/save"))
     expect play(game, "+").contains("Not saved")
-    quit_unsaved(game, changed)
+    leave(game, :q, changed)
     expect main_host().run_function(() => io.stat("d/save")) == before
   })
 }
