@@ -470,7 +470,7 @@ fn read_save() -> Text? {
 fn has_folder() -> Bool { main_host().run_function(() => io.exists("d")) }
 
 // An open game, beside the same game with no disk. `own` is what it last read or wrote.
-type Watched { game: HostProcess, player: Player, own: Text? }
+type Watched { game: HostProcess, player: Player, own: Text?, is_changed: Bool = false }
 
 // Returns none if the game is refused.
 fn Watched.start() -> Watched? {
@@ -499,6 +499,7 @@ fn Watched.may_save_over(self, found: Text?) -> Bool {
 fn Watched.change(edit self, key: Str) {
   found = read_save()
   _ = @player.press(key)
+  @is_changed = true
   @player.is_saved = @may_save_over(found)
   if @player.is_saved { @own = @latest() }
 
@@ -506,26 +507,70 @@ fn Watched.change(edit self, key: Str) {
   expect read_save() == if @player.is_saved { @own } else { found }
 }
 
+// The next start finds all that this game had, unless it says otherwise or had nothing.
+fn Watched.leave(self, exit: Exit) {
+  found = read_save()
+  has_progress = @is_changed or @own is not none
+  is_saved = has_progress and @may_save_over(found)
+  reason: Text = if has_folder() { changed } else { "no such file or folder" }
+  leave(@game, exit, if has_progress and not is_saved { reason } else { none })
+  expect read_save() == if is_saved { @latest() } else { found }
+}
+
 type Seat = Size where it < 2
-type Step = open(Seat) | turn_dial(Seat) | turn_day(Seat) | kill(Seat) | meddle(Meddling)
+
+type Step =
+  | open(Seat)
+  | turn_dial(Seat)
+  | turn_day(Seat)
+  | leave(Seat, Exit)
+  | kill(Seat)
+  | meddle(Meddling)
+
 type Steps = List<Step> where it.size <= 12
 
-test "whatever happens to the save, two games write over only their own" (steps: Steps)
-    with scenarios {
+// Takes the steps with a game open, and then quits any that still are.
+fn watch(steps: [Step]) {
   on_a_machine(() => {
     var seats: List<Watched?> = [Watched.start(), none]
     var copies: List<Text> = [save_after(monday_win), "", "junk"]
-    for step in steps + [Step.turn_dial(0), Step.turn_dial(1)] {
+    for step in steps + [Step.leave(0, :q), Step.leave(1, :q)] {
       match step {
         :open(seat) => if seats[seat] is none { seats[seat] = Watched.start() }
         :turn_dial(seat) => if edit seats[seat] is some(watched) { watched.change("+") }
         :turn_day(seat) => if edit seats[seat] is some(watched) { watched.change("n") }
+        :leave(seat, exit) => if seats[seat].take() is some(watched) { watched.leave(exit) }
         :kill(seat) => if seats[seat].take() is some(watched) { watched.game.signal(:kill) }
         :meddle(meddling) => meddle(meddling, copies)
       }
 
       if read_save() is some(text) { copies.push_unique(text) }
     }
+  })
+}
+
+test "whatever happens to the save, two games write over only their own" (steps: Steps)
+    with scenarios {
+  watch(steps + [Step.turn_dial(0), Step.turn_dial(1)])
+}
+
+test "whatever has happened to the save, a game that ends is in it or says so" (steps: Steps)
+    with scenarios {
+  watch([Step.turn_dial(0)] + steps)
+}
+
+test "whatever fails as a game writes its save again, it exits with 0 only if that lasts"
+    with scenarios {
+  on_a_machine(() => {
+    game = game_in_d(monday_win)
+    remove("d/save")
+    status = simulate(() => {
+      game.type_text("q")
+      game.wait_for_exit(1m)
+    })
+
+    scenarios.power_loss()
+    if status == 0 { expect_a_star_on_restart() }
   })
 }
 
