@@ -115,5 +115,8 @@
   - Each save goes to wherever the file's name then leads, even if a link has been changed.
   - A save waits a second for another game's that's under way, and then fails.
 - After a save fails, play goes on, and "Not saved" shows on every page until a later one works. Each
-  change tries again, and so does `q`. If that fails too, the game restores the terminal, says why
-  and exits with 1. Ctrl-C and signals also try once more and say why, but keep their own status.
+  change tries again.
+- `q` saves once more if the last save failed, or if the file no longer holds the game's progress,
+  even with nothing changed since. So a missing file is written again. If that fails, the game
+  restores the terminal, says why and exits with 1. Ctrl-C and signals do the same, but keep their
+  own status. A new game with no change writes nothing and says nothing, whatever is there by then.

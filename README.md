@@ -63,7 +63,9 @@ them changes. The file is `sorting-belt/save` under `$XDG_STATE_HOME`, or else
 
 An open game holds a lock on an empty file beside its save, such as `save.lock`, which can be left
 there. The game won't start on a file that's damaged or in use, or where it can't save, and it says
-why. If a save fails during play, "Not saved" shows until a later one works.
+why. If a save fails during play, "Not saved" shows until a later one works. On quitting, the game
+makes sure that the file holds its progress, and writes it again if it's gone. If it can't, it says
+why, and `q` exits with 1.
 
 **If something else changes the save** while a game is open, such as a copy that you put there, or a
 second game that started once the lock was removed, the game leaves it alone and shows "Not saved".
@@ -153,9 +155,10 @@ rules out a crash.
 - Where the file is, that each change is saved, each refusal and its message, the lock, "Not saved"
   and the last try on quitting. Whole games run on a simulated machine, where they're killed, lose
   power and meet a failing disk as they start and as they save. (src/save_file.tests)
-- That a game never writes over a save that something else has changed. Two games play at random
-  while the save, its lock and its folder are removed, replaced and linked elsewhere, and one saves
-  at each point of the other's save. (src/save_file.tests)
+- That a game never writes over a save that something else has changed, and that one that ends is in
+  the file or says that it isn't. Two games play and quit at random while the save, its lock and its
+  folder are removed, replaced and linked elsewhere, and one saves at each point of the other's save.
+  (src/save_file.tests)
 - That the help fits 80 by 24, and that the game never asks for the mouse.
 - That each day's record can be reached and can't be beaten, and that its starting line misses the
   goal. A search covers every way to set out the day's machines, dials and bins, and skips only those

@@ -82,6 +82,13 @@ fn SaveFile.read(self) -> List<u8>? {
   }
 }
 
+// This only reads, so it works on a full disk. If it can't tell, a save will find out why.
+fn SaveFile.is_seen_to_hold(self, latest: Progress) -> Bool {
+  (progress.decode(file_details.open_regular_file(@path).read_all(max_bytes)) == latest) catch _ {
+    false
+  }
+}
+
 // Games that share a file take turns to save, and one that's stuck mustn't freeze another.
 const wait_for_turn = 1s
 
@@ -121,9 +128,11 @@ pub fn Saver.save_if_changed(edit self, file: SaveFile, take latest: Progress) {
   if latest != @tried { @save(file, latest) }
 }
 
-// This is for the end of a sitting, when there'll be no later change to try again with.
+// This is for the end of a sitting, when no later change will try again, or find the file gone.
 pub fn Saver.save_if_behind(edit self, file: SaveFile, take latest: Progress) {
-  if latest != @tried or @failure is not none { @save(file, latest) }
+  is_pending = latest != @tried or @failure is not none
+  has_had_a_save = not OwnSaves.get().is_empty()
+  if is_pending or (has_had_a_save and not file.is_seen_to_hold(latest)) { @save(file, latest) }
 }
 
 fn Saver.save(edit self, file: SaveFile, take latest: Progress) {

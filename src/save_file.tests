@@ -433,6 +433,17 @@ test "a game that ends with its folder gone, or another save in place, says so" 
   })
 }
 
+test "a game that's already in its file ends without writing, even on a full disk" with scenarios {
+  reformatted = save_after(monday_win).replace(",", ",\r\n")
+  on_a_machine(() => {
+    write_file("d/save", reformatted)
+    game = game_in_d("")
+    set_disk_fault(:full, optional: true)
+    leave(game, :q, none)
+    expect read_file("d/save") == reformatted
+  })
+}
+
 // What may happen to d while games are open. `copy_in` picks one of the things that the save has
 // held so far, or a stranger's save, or junk.
 type Meddling =
@@ -622,7 +633,7 @@ fn has_a_draft() -> Bool {
 }
 
 test "a folder, a pipe or a huge file in the save's place is left alone" with scenarios {
-  kind = each(0..3)
+  (kind, is_changed) = (each(0..3), each(true, false))
   on_a_machine(() => {
     game = game_in_d("+")
     remove("d/save")
@@ -633,7 +644,7 @@ test "a folder, a pipe or a huge file in the save's place is left alone" with sc
     }
 
     before = main_host().run_function(() => io.stat("d/save"))
-    expect play(game, "+").contains("Not saved")
+    if is_changed { expect play(game, "+").contains("Not saved") }
     leave(game, :q, changed)
     expect main_host().run_function(() => io.stat("d/save")) == before
   })
