@@ -24,6 +24,12 @@ test "stepping back undoes stepping forward" {
   expect screen_after("bb") == screen_after("") and screen_after("er") == screen_after("")
 }
 
+test "Backspace steps back and rewinds a stray when the terminal sends it as Ctrl-H" {
+  var player = Player.new()
+  expect player.press("   \x08").contains("step 2 ") and player.press("\x7f").contains("step 1 ")
+  expect screen_after("ef\x08") == screen_after("efb") and screen_after("efb") != screen_after("ef")
+}
+
 test "Enter runs the belt, pauses it, and starts a finished morning again" {
   var player = Player.new()
   _ = player.press("\r")
