@@ -543,6 +543,22 @@ test "the spare keys do what the listed ones do" {
   expect screen_after(keys.0) == screen_after(keys.1)
 }
 
+test "wherever the player is, each byte for Backspace does just what b does" (choices: List<u8>) {
+  keys = "1+ enpf?\r"
+  var player = Player.new()
+  _ = player.press(each("", "  ", "ef"))
+  for choice in choices.first_items(12) {
+    _ = player.press("{Char(keys[choice % keys.size])}")
+    after = ["b", "\x7f", "\x08"].map(key => {
+      var twin = Player { ..Player.new(), app: player.app }
+      _ = twin.press(key)
+      twin.app
+    })
+
+    expect after.all(app => app == after[0])
+  }
+}
+
 test "a morning that earns less than the best says so, and t brings that line back" {
   var player = Player.new()
   expect message(player.press("{monday_solution}e{up}xe"))
