@@ -57,6 +57,7 @@
   "not pure enough".
 - A dial goes round from its last notch to its first, and keeps its setting when the machine moves.
 - Esc leaves the help or an inquiry. Backspace, Delete and `=` do what `b`, `x` and `+` do.
+  Backspace may be sent as the byte 127 or as Ctrl-H.
 - Every key counts, however soon it follows another. So Alt with a key acts as Esc and then that key.
 - A pad lists every piece that reaches it in a whole morning on the present line, in the condition in
   which it arrives. The list is the same at every step, and follows a change to the line at once. An

@@ -108,7 +108,7 @@ test "the game never asks the terminal to report the mouse, even after a resize 
   }
 }
 
-const letter_keys = "123456x+=-tsubernpfm? \r\x7f"
+const letter_keys = "123456x+=-tsubernpfm? \r\x7f\x08"
 const long_keys = [up, down, left, right, "\x1b[3~"]
 
 // A terminal's reader has to tell these three kinds apart, so each is drawn as often as the others.

@@ -95,9 +95,14 @@ fn line_keys(edit app: App) {
   if ui.is_pressed(:char('m')) { app.turn_page() }
 }
 
+// Some terminals send Backspace as Ctrl-H.
+fn is_back_pressed() -> Bool {
+  ui.is_pressed(:char('b')) or ui.is_pressed(:backspace) or ui.is_pressed(:char('h'), mods: :ctrl)
+}
+
 fn belt_keys(edit app: App) {
   if ui.is_pressed(:char(' ')) { app.step() }
-  if ui.is_pressed(:char('b')) or ui.is_pressed(:backspace) { app.step_back() }
+  if is_back_pressed() { app.step_back() }
   if ui.is_pressed(:enter) { app.run_or_pause() }
   if ui.is_pressed(:char('e')) { app.skip_to_end() }
   if ui.is_pressed(:char('r')) { app.rewind_to(0) }
@@ -109,10 +114,7 @@ fn belt_keys(edit app: App) {
 
 fn inquiry_keys(edit app: App) {
   if edit app.inquiry is some(following) {
-    if ui.is_pressed(:left) or ui.is_pressed(:char('b')) or ui.is_pressed(:backspace) {
-      following.rewind()
-    }
-
+    if ui.is_pressed(:left) or is_back_pressed() { following.rewind() }
     if ui.is_pressed(:right) or ui.is_pressed(:char(' ')) { following.advance() }
     if ui.is_pressed(:up) { following.change_stray(-1) }
     if ui.is_pressed(:down) or ui.is_pressed(:char('f')) { following.change_stray(1) }
