@@ -682,3 +682,22 @@ test "a signal at any point of a save loses nothing, and nothing is said" with s
     expect read_file("d/save") == save_after("++")
   })
 }
+
+fn expect_a_new_game() {
+  expect read_file("d/save") is none
+  expect play(start_game(in_d), "").contains("Press Enter to play")
+}
+
+test "a new game that's killed as it starts leaves no save, so the next opens on the help"
+    with scenarios {
+  delay = 500ms * each(1..=20)
+  on_a_machine(() => {
+    set_disk_fault(:slow(1s))  // This draws out a start that would take a few milliseconds.
+    game = start_command(in_d, has_terminal: true)
+    wait(delay)
+    game.signal(:kill)
+    set_disk_fault(:ok)
+    wait(5s)
+    expect_a_new_game()
+  })
+}
