@@ -701,3 +701,28 @@ test "a new game that's killed as it starts leaves no save, so the next opens on
     expect_a_new_game()
   })
 }
+
+// Starts a new game, looks around in it without changing anything, and quits.
+fn visit() {
+  game = start_game(in_d)
+  game.type_text("\r  b{right}ut?q")
+  _ = game.wait_for_exit(1m)
+}
+
+test "at no moment before the first change is there a save" with scenarios {
+  operation = each(1..=80)
+  on_a_machine(() => {
+    (_, has_save) =
+      sim.pause_at_file_operation(operation, 1m, visit, _ => read_file("d/save") is not none)
+    if operation == 80 { expect has_save is none }  // So no operation was left out.
+    expect has_save != true and read_file("d/save") is none
+  })
+}
+
+test "whatever fails before the first change, the next game is a new one" with scenarios {
+  on_a_machine(() => {
+    simulate(visit)
+    scenarios.power_loss()
+    expect_a_new_game()
+  })
+}
