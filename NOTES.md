@@ -37,6 +37,7 @@
     else has changed.
 22. `y` never changes another day, or any day's best.
 23. A game that an earlier version saved still opens just as it was.
+24. There's no save until the player's first change, however the game ends.
 
 ## Other rules that a player would notice
 - Every day is open from the start.
@@ -97,7 +98,7 @@
 - Those four stop the belt, put the rubbish back in the cart and leave the cursor and every best
   alone. They do nothing at all if there's nothing to change, in the help or while following a stray.
 - The day being looked at, and each day's line and best line, are saved whenever one of them changes.
-  Until the first change there's no file, so the next start is still a new game.
+  Until the first of those changes, the next start is still a new game.
 - A saved game opens on its day, without the help, with the cursor on pad A, every morning at step 0
   and nothing to undo.
 - The game refuses to start if the file can't be read, is empty or cut short, isn't a save, or holds

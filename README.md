@@ -159,6 +159,7 @@ rules out a crash.
   the file or says that it isn't. Two games play and quit at random while the save, its lock and its
   folder are removed, replaced and linked elsewhere, and one saves at each point of the other's save.
   (src/save_file.tests)
+- That there's no save before the first change, wherever the game is stopped. (src/save_file.tests)
 - That the help fits 80 by 24, and that the game never asks for the mouse.
 - That each day's record can be reached and can't be beaten, and that its starting line misses the
   goal. A search covers every way to set out the day's machines, dials and bins, and skips only those

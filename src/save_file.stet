@@ -45,17 +45,28 @@ pub fn open(folder: Path, name: Path) -> (SaveFile, App) {
 
   // The only sure way to know that saving works is to do it. This leaves things as they were.
   {
-    trial = contents else progress.encode(app.progress()).into_bytes()
-    Snapshot { bytes: contents }.replace_if_unchanged(file.path, trial)
-    if contents is none {
-      Snapshot { bytes: trial }.remove_if_unchanged(file_details.resolve_link(file.path))
+    if contents is some(saved) {
+      Snapshot { bytes: saved }.replace_if_unchanged(file.path, saved)
+      OwnSaves.set([saved])
+    } else {
+      file.rehearse(progress.encode(app.progress()))
     }
   } catch e {
     fail Refusal.unwritable(e)
   }
 
-  if contents is some(saved) { OwnSaves.set([saved]) }
   (file, app)
+}
+
+type Abandoned {}
+
+// Takes a save as far as its hidden draft, and drops that, so the file never exists.
+fn SaveFile.rehearse(self, contents: [u8]) {
+  file_changes.save_by_writer(@path, draft => {
+    draft.add(contents)
+    draft.sync()
+    fail Abandoned {}
+  }) catch Abandoned(_) {}
 }
 
 fn reserve(folder: Path, name: Path) -> SaveFile {
