@@ -1,11 +1,5 @@
 # Notes
 
-## Open question
-- Which pad should get the machine, when `y` finds two of a kind on yesterday's pads and today has
-  only one? That can happen with Saturday's magnets on Sunday, and Sunday's sieves on Monday. Giving
-  it to both would break rule 5. For now the pad with the earlier letter gets it, with that pad's
-  dial, and the later pad is left empty.
-
 ## Rules that must always hold
 1. No rubbish appears or vanishes. What's on the belts and in the bins weighs exactly what the cart
    has delivered, material by material, even after crushing.
@@ -74,6 +68,7 @@
   help or while following a stray.
 - While "Please enlarge the window" shows, only `q` and Ctrl-C work. Other keys, even Ctrl-Z, are
   dropped and aren't kept for later. A running belt waits, and then runs on from the same step.
+- The help holds a running belt, which runs on from the same step when the help is closed.
 - The help fits 80 by 24. It says that a picker's "◆ ≥ 8 cm" means over half glass by weight and at
   least 8 cm long.
 - The game never asks the terminal to report the mouse, so text can be selected as usual. The wheel
@@ -85,11 +80,12 @@
   best is 30¢: press t for that line."
 - `t` brings back the day's best line, and `s` the line that it starts with in a new game. `u` undoes
   the day's last change, even one by `s`, `t` or `y`, and goes back as far as the start of this
-  sitting. Each day has its own history, and an undo can't be undone.
+  sitting. Each day has its own history, which isn't saved, and an undo can't be undone.
 - `y` sets out today's line like yesterday's present line, and not its best, as one change. Yesterday
   is the day that `p` goes to, so Monday's is Sunday.
   - Each pad gets the kind of machine on yesterday's pad of the same letter, with its dial set the
     same. Of two of that kind, the one with the lower number is used.
+  - When two pads want today's only machine of a kind, the earlier pad gets it.
   - A pad is left empty if yesterday's is empty or missing, or if today has no machine of that kind
     that isn't on an earlier pad. A machine that ends up off the belt keeps its dial.
   - The last bin is matched with yesterday's last, and the others with yesterday's others, from the

@@ -30,16 +30,16 @@ Ctrl-C work.
 | `1` to `6` | Put that machine on the pad, or give the bin to that buyer. One that's in use trades places |
 | `x` | Empty the pad, or send the bin to the tip |
 | `+` `-` | Turn the machine's dial |
-| `u` | Undo the day's last change of line, as far back as the start of this sitting |
+| `u` | Undo the day's last change of line, as far back as the start of this sitting. Undo isn't saved |
 | `t` `s` | Bring back the day's best line, or the line that it starts with |
 | `y` | Set out today's line like yesterday's, as far as today's pads, machines and buyers allow. Monday's yesterday is Sunday |
-| Space, `b` | One step forward, or back |
+| Space, `b` | One step forward, or back. Backspace does what `b` does |
 | Enter | Run or pause |
 | `e` `r` | Go to the end of the morning, or its start |
 | `f` | Follow a stray. Then ← and → rewind and replay it, ↑ and ↓ choose another, and Enter leaves the cursor where you were looking |
 | `m` | Turn the page of a list that has more than ten kinds. After the last page comes the first |
 | `n` `p` | The next day, or the one before |
-| `?` `q` | Help, and quit |
+| `?` `q` | Help, and quit. The help holds a running belt, which runs on when it's closed |
 
 `y` copies yesterday's present line, and one `u` undoes it. Each pad gets the kind of machine that's on
 yesterday's pad of the same letter, with the same dial. If two pads want today's only machine of a
@@ -160,7 +160,7 @@ rules out a crash.
   folder are removed, replaced and linked elsewhere, and one saves at each point of the other's save.
   (src/save_file.tests)
 - That there's no save before the first change, wherever the game is stopped. (src/save_file.tests)
-- That the help fits 80 by 24, and that the game never asks for the mouse.
+- That the help fits 80 by 24 and holds a running belt, and that the game never asks for the mouse.
 - That each day's record can be reached and can't be beaten, and that its starting line misses the
   goal. A search covers every way to set out the day's machines, dials and bins, and skips only those
   that have too little left to sell. It uses the game's machines and buyers, but moves whole piles at

@@ -218,6 +218,16 @@ test "the help hides the game, ignores its keys and goes back to where it was" {
   expect screen_after("ef?2ne?") == screen_after("ef")
 }
 
+test "the help holds a running belt, which runs on when it's closed" {
+  var player = Player.new()
+  _ = player.press("\r?")
+  player.session.advance(beat * 4)
+  _ = player.look()
+  expect player.press(each("?", "\r", " ", "\x1b")).contains("step 0 ")
+  player.session.advance(beat)
+  expect player.press("").contains("step 1 ")
+}
+
 test "whatever is pressed, the weights on the screen add up" (day: u8, choices: List<u8>) {
   var player = Player.new()
   _ = player.press("n".repeat(day % 7))
