@@ -68,9 +68,9 @@ makes sure that the file holds its progress, and writes it again if it's gone. I
 why, and `q` exits with 1.
 
 **If something else changes the save** while a game is open, such as a copy that you put there, or a
-second game that started once the lock was removed, the game leaves it alone and shows "Not saved".
-To play the new save, quit and start again. To keep the open game, move the new save away, and the
-next change is saved.
+second game that started once the lock was removed, the game leaves it alone, and shows "Not saved"
+at your next change. To play the new save, quit and start again. To keep the open game, move the new
+save away, and it's saved at your next change or when you quit.
 
 There's one limit. The game looks at the file just before it replaces it, so what another program
 writes in that instant can be lost. Two games take turns, so they can't do that to each other.
