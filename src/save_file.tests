@@ -2,7 +2,8 @@
 import sim
 import extra/tui { Pane }
 import server/scenarios {
-  HostProcess, becomes_true, main_host, read_file, set_disk_fault, start_command, wait, write_file,
+  HostProcess, becomes_true, main_host, read_file, read_file_bytes, set_disk_fault, start_command,
+  wait, write_file,
 }
 import ./main
 import ./playing { Player, down, right, screen_after, sunday_solution }
@@ -84,6 +85,53 @@ test "a game in which nothing was changed leaves no save, so the next is new too
       quit(game)
       expect read_file(usual_file) is none
     }
+  })
+}
+
+test "--help and a wrong command line make no save, lock or folder" with scenarios {
+  (arguments, status, words): (Text, Int, Text) = each(
+    ("--help", 0, "--save FILE"),
+    ("--bogus", 2, "unknown option --bogus"),
+    ("--save", 2, "--save"),
+    ("extra", 2, "it doesn't take any operands"),
+  )
+
+  on_a_machine(() => {
+    before = names_on_disk()
+    game = start_game(arguments)
+    expect game.exit_code() == status and game.terminal_output().contains(words)
+    expect names_on_disk() == before
+  })
+}
+
+fn names_on_disk() -> List<Text> {
+  main_host().edit_disk(disk => disk.files.keys() + disk.folders.keys())
+}
+
+test "a save keeps its mode" with scenarios {
+  on_a_machine(() => {
+    quit(game_in_d("++"))
+    main_host().run_function(() => file_details.chmod("d/save", 0o640))
+    quit(game_in_d("+"))
+    expect main_host().run_function(() => file_details.metadata("d/save", true)?.mode) == 0o640
+    expect play(start_game(in_d), "").contains("< 25 cm")
+  })
+}
+
+test "a save with an editor's byte-order mark and newline opens, and stays until a change"
+    with scenarios {
+  on_a_machine(() => {
+    quit(game_in_d("+++"))
+    edited = "\u{feff}{read_file("d/save") else panic("it didn't save")}\n"
+    write_file("d/save", edited)
+
+    game = start_game(in_d)
+    expect play(game, "").contains("< 25 cm")
+    quit(game)
+    expect read_file_bytes("d/save") == edited.bytes
+
+    screen = play(start_game(in_d), "+")
+    expect screen.contains("< 3 cm") and not screen.contains("Not saved")
   })
 }
 
@@ -378,6 +426,29 @@ test "a save that's copied in is left alone, until the game's own is put back" w
     expect play(game, "+") == screen_after("+++")
     quit(game)
     expect play(start_game(in_d), "").contains("< 25 cm")
+  })
+}
+
+test "a save that's copied in is no obstacle if it's just what's being saved" with scenarios {
+  on_a_machine(() => {
+    game = start_game("--save a/b/save")
+    _ = play(game, "\r+")
+    expect read_file("a/b/save") == save_after("+")
+    write_file("a/b/save", save_after("++"))
+    expect not play(game, "+").contains("Not saved")
+    quit(game)
+    expect play(start_game("--save a/b/save"), "").contains("< 15 cm")
+  })
+}
+
+test "once a save that was copied in is moved away, q saves the open game" with scenarios {
+  on_a_machine(() => {
+    game = game_in_d("+")
+    write_file("d/save", save_after(monday_win))
+    expect play(game, "+").contains("Not saved")
+    main_host().run_function(() => io.rename("d/save", "d/other"))
+    quit(game)
+    expect play(start_game(in_d), "").contains("< 15 cm")
   })
 }
 

@@ -54,6 +54,25 @@ test "a window of any size can be drawn" (columns: u8, rows: u8) {
   expect player.press("pe").contains("Sunday") == (columns >= 80 and rows >= 24)
 }
 
+test "a larger window has the same page in its middle, and nothing around it" {
+  var usual = Player.new(), large = Player.new((101, 31)), expected = Frame.new((101, 31))
+  expected.put_frame(10, 3, usual.look())
+  expect large.look().runs() == expected.runs()
+}
+
+test "a window that's too small only asks for room" {
+  var player = Player.new((79, 24))
+  expect player.press("").trim_end() == "Please enlarge the window\nto 80 by 24, or press q."
+}
+
+test "the bottom row has the keys for following a stray, or else those for the line" {
+  var player = Player.new()
+  expect player.press("ef").lines()[23].trim()
+    == "← rewind  → forward  ↑↓ other strays  Enter mend the line here  q quit"
+  expect player.press("\r").lines()[23].trim()
+    == "←↑↓→ move  +- dial  Space step  b back  Enter run  f follow  ? help  q quit"
+}
+
 test "keys that are pressed in a small window are dropped" {
   var player = Player.new()
   screen = player.press("")
