@@ -9,7 +9,7 @@ import system
 import terminal
 import extra/term_ui as ui
 import ./app { App }
-import ./save_file { OwnSaves, SaveFile, Saver, Versions }
+import ./save_file { OpenSave }
 import ./view
 
 // Down the Sorting Belt: a puzzle about ordering the machines of a recycling station.
@@ -22,20 +22,18 @@ Options is cli.Cli { save as "--save FILE" }
 // How long the program has to finish after a signal such as SIGTERM.
 const time_to_stop = 5s
 
-data Sitting { app: App, saver: Saver }
-
 // Takes over the terminal, runs the view until it ends, and then puts the terminal back.
-fn run_on_screen(edit sitting: Sitting, file: SaveFile) -> ui.Ending {
+fn run_on_screen(edit app: App) -> ui.Ending {
   // The game has no Alt keys, so Esc and a quick second key are two keys. It has no use for the
   // mouse, and asking for that would stop the player from selecting text.
   options = ui.Options { uses_alt: false, uses_mouse: false }
   (ending, received) = terminal.full_screen(time_to_stop, screen => with ScreenIo = screen.io() {
-    ui.run(edit sitting, options, (edit draft, edit provider) => with ui.View = edit provider {
+    ui.run(edit app, options, (edit draft, edit provider) => with ui.View = edit provider {
       // `ui.with_size` hears of a resize a pass late, which would let a beat of the belt slip by.
-      view.show(edit draft.app, ScreenIo.size(), is_saved: draft.saver.failure is none)
+      view.show(edit draft, ScreenIo.size(), is_saved: OpenSave.failure() is none)
 
       // The view runs again before the screen is painted, so a failure shows at once.
-      draft.saver.save_if_changed(file, draft.app.progress())
+      save_file.save_if_changed(draft.progress())
     })
   })
 
@@ -66,22 +64,21 @@ pub fn main() -> u8 {
     )
   }
 
-  with OwnSaves = Versions {} { play(folder, path) }
-}
-
-// Plays the game that's saved at `path`, and returns the exit status.
-fn play(folder: Path, path: Path) -> u8 {
   (file, app) = save_file.open(folder, path) catch refusal {
     return complain("{path.display()}: {refusal.message()}. To use another file, pass --save FILE.")
   }
 
-  var sitting = Sitting { saver: Saver.new(app.progress()), app }
-  ending = run_on_screen(edit sitting, file) catch e {
+  with OpenSave = take file { play(app, path) }
+}
+
+// Plays a game that's been opened from `path`, and returns the exit status.
+fn play(take app: App, path: Path) -> u8 {
+  ending = run_on_screen(edit app) catch e {
     return io.report(1, "sorting-belt: can't use the terminal: {e}")
   }
 
-  sitting.saver.save_if_behind(file, sitting.app.progress())
-  if sitting.saver.failure is some(e) {
+  save_file.save_if_behind(app.progress())
+  if OpenSave.failure() is some(e) {
     reason = save_file.explain(e)
     status = complain("{path.display()}: couldn't save your latest changes: {reason}")
     if ending is :quit { return status }
