@@ -9,6 +9,8 @@ import ./machine { Turn }
 import ./morning { Morning, always_earns, earns_the_same_again }
 import ./progress { DayProgress, Flaw, Progress }
 
+part resuming
+
 pub type App {
   pub readonly day: Size = 0,
   pub readonly cursor: Place = :pad(0),
@@ -105,84 +107,6 @@ pub fn App.new() -> App {
   }
 }
 
-pub fn App.progress(self) -> Progress {
-  claim @is_described_by(result)
-
-  days = List.filled_by(week.size, day => {
-    best_line = @best_lines[day].map(line => line.layout())
-    DayProgress { line: @mornings[day].line.layout(), best_line }
-  })
-
-  Progress { day: @day, days }
-}
-
-spec fn App.is_described_by(self, saved: Progress) -> Bool {
-  saved.day == @day
-    and saved.days.size == week.size
-    and every day in 0..week.size { @agrees_with(saved.days[day], day) }
-}
-
-spec fn App.agrees_with(self, saved: DayProgress, day: Int) -> Bool {
-  0 <= day < week.size
-    and saved.line == @mornings[day].line.layout()
-    and saved.best_line == @best_lines[day].map(line => line.layout())
-}
-
-spec fn App.has_same(self, other: App, day: Int) -> Bool {
-  0 <= day < week.size
-    and @mornings[day].line == other.mornings[day].line
-    and @best_lines[day] == other.best_lines[day]
-    and @best[day] == other.best[day]
-}
-
-// Any game is resumed from its progress, with its day, its lines and its bests. That the progress
-// survives being written down is `progress.reads_back`.
-pub proof fn resumes_exactly(app: App) {
-  claim App.resume(app.progress()).day == app.day
-  claim every day in 0..week.size { App.resume(app.progress()).has_same(app, day) }
-}
-
-// Fails with a Flaw unless a player could have made this progress.
-pub fn App.resume(saved: Progress) -> App {
-  claim every earlier: App {
-    if earlier.is_described_by(saved) {
-      succeeds
-        and result.day == earlier.day
-        and every day in 0..week.size { result.has_same(earlier, day) }
-    }
-  }
-
-  if saved.day >= week.size or saved.days.size != week.size { fail Flaw.impossible_day }
-
-  var app = App { ..App.new(), day: saved.day, is_showing_help: false }
-  for index, day in week {
-    invariant every later in index..week.size {
-      app.best[later] == 0 and app.best_lines[later] is none
-    }
-
-    invariant every earlier: App {
-      if earlier.is_described_by(saved) {
-        every done in 0..index { app.has_same(earlier, done) }
-      }
-    }
-
-    line = day.line.rearranged(saved.days[index].line) else fail Flaw.impossible_line
-    app.mornings[index] = Morning.new(line, day.delivery)
-
-    if saved.days[index].best_line is some(layout) {
-      best_line = day.line.rearranged(layout) else fail Flaw.impossible_line
-      var morning = Morning.new(best_line, day.delivery)
-      morning.finish()
-      earned = morning.earnings()
-      if earned <= 0 { fail Flaw.worthless_best }
-      proof earns_the_same_again(morning, earned)
-      (app.best[index], app.best_lines[index]) = (earned, best_line)
-    }
-  }
-
-  app
-}
-
 pub fn App.today(self) -> read Day { week[@day] }
 
 pub fn App.morning(self) -> read Morning { @mornings[@day] }
@@ -233,8 +157,8 @@ spec fn App.has_kept_score(self, earlier: App) -> Bool {
   }
 }
 
-// One beat of a belt that's running.
-pub fn App.tick(edit self) {
+// Every step forward comes through here, whether it's a key's or a running belt's.
+pub fn App.advance(edit self) {
   claim @has_kept_score(old self)
   claim if @morning().is_over() { not @is_running }
 
@@ -243,14 +167,23 @@ pub fn App.tick(edit self) {
   @set_morning(next)
   if @morning().is_over() {
     @is_running = false
-    earned = @morning().earnings()
-    if earned > @best[@day] {
-      proof earns_the_same_again(@morning(), earned)
-      (@best[@day], @best_lines[@day]) = (earned, @morning().line)
-    }
+    @record_best()
   }
 }
 
+// A tie keeps the earlier line.
+fn App.record_best(edit self) {
+  proved require @morning().is_over()
+  claim @has_kept_score(old self)
+
+  earned = @morning().earnings()
+  if earned > @best[@day] {
+    proof earns_the_same_again(@morning(), earned)
+    (@best[@day], @best_lines[@day]) = (earned, @morning().line)
+  }
+}
+
+// A step by hand stops a running belt.
 pub fn App.step(edit self) {
   claim @has_kept_score(old self)
 
@@ -259,7 +192,7 @@ pub fn App.step(edit self) {
   claim earlier.is_over() or @mornings[@day].most_steps_left() < earlier.most_steps_left()
 
   @is_running = false
-  @tick()
+  @advance()
 }
 
 pub fn App.step_back(edit self) {
@@ -300,8 +233,8 @@ pub fn App.move_cursor(edit self, direction: Direction) {
   @set_cursor(cursor.moved(@morning().line.belt, @cursor, direction))
 }
 
-// A key that leaves the line as it was does nothing at all.
-spec fn App.has_changed_line(self, earlier: App) -> Bool {
+// Either nothing at all has happened, or today has a new line, with the old one kept for undoing.
+spec fn App.has_at_most_changed_line(self, earlier: App) -> Bool {
   if @mornings[@day].line == earlier.mornings[@day].line { return self == earlier }
   @history(@day) == earlier.history(@day) + [@mornings[@day].line] and @has_only_rebuilt(earlier)
 }
@@ -322,7 +255,7 @@ spec fn App.has_only_rebuilt(self, earlier: App) -> Bool {
 
 // Puts a machine on the cursor's pad, or gives its bin to a buyer.
 pub fn App.put(edit self, choice: Size) {
-  claim @has_changed_line(old self)
+  claim @has_at_most_changed_line(old self)
 
   var line = @morning().line
   if choice < line.choice_count(@cursor) { line.put(@cursor, choice) }
@@ -330,7 +263,7 @@ pub fn App.put(edit self, choice: Size) {
 }
 
 pub fn App.clear(edit self) {
-  claim @has_changed_line(old self)
+  claim @has_at_most_changed_line(old self)
 
   var line = @morning().line
   line.clear(@cursor)
@@ -338,7 +271,7 @@ pub fn App.clear(edit self) {
 }
 
 pub fn App.turn_dial(edit self, turn: Turn) {
-  claim @has_changed_line(old self)
+  claim @has_at_most_changed_line(old self)
 
   var line = @morning().line
   if @cursor is :pad(pad) { line.turn_dial(pad, turn) }
@@ -346,20 +279,20 @@ pub fn App.turn_dial(edit self, turn: Turn) {
 }
 
 pub fn App.bring_back_best_line(edit self) {
-  claim @has_changed_line(old self)
+  claim @has_at_most_changed_line(old self)
   claim if @best_lines[@day] is some(line) { @morning().line == line } else { self == old self }
 
   if @best_lines[@day] is some(line) { @change_line(line) }
 }
 
 pub fn App.bring_back_starting_line(edit self) {
-  claim @has_changed_line(old self) and @morning().line == week[@day].line
+  claim @has_at_most_changed_line(old self) and @morning().line == week[@day].line
 
   @change_line(@today().line)
 }
 
 pub fn App.copy_yesterdays_line(edit self) {
-  claim @has_changed_line(old self)
+  claim @has_at_most_changed_line(old self)
   claim @morning().line.is_set_out_like(@mornings[if @day == 0 { 6 } else { @day - 1 }].line)
   claim @morning().line.keeps_spare_dials((old self).morning().line)
 
@@ -381,7 +314,7 @@ pub fn App.undo(edit self) {
 
 fn App.change_line(edit self, take line: Line) {
   proved require @today().line.can_become(line)
-  claim @has_changed_line(old self) and @mornings[@day].line == line
+  claim @has_at_most_changed_line(old self) and @mornings[@day].line == line
 
   if line == @morning().line { return }
   @earlier_lines[@day].push(Frozen.of(@morning().line))

@@ -109,7 +109,7 @@ fn belt_keys(edit app: App) {
   if ui.is_pressed(:char('n')) { app.change_day(1) }
   if ui.is_pressed(:char('p')) { app.change_day(-1) }
   if ui.is_pressed(:char('f')) { app.open_inquiry() }
-  if app.is_running and ui.every("belt", beat) { app.tick() }
+  if app.is_running and ui.every("belt", beat) { app.advance() }
 }
 
 fn inquiry_keys(edit app: App) {
