@@ -11,82 +11,83 @@ import ./progress { DayProgress, Flaw, Progress }
 
 part resuming
 
+// How one day stands.
+type DayState {
+  morning: Morning,
+  best: Int = 0,            // the most that a morning has earned, of those that ran to their end
+  best_line: Line? = none,  // the first to earn `best`, unless that's 0
+
+  // The line that stood before each change, oldest first. The game is copied at every key, so these
+  // are shared.
+  earlier_lines: List<Frozen<Line>> = [],
+}
+
 pub type App {
+  days: List<DayState>,
   pub readonly day: Size = 0,
   pub readonly cursor: Place = :pad(0),
   pub readonly page: Size = 0,  // of the list at the cursor
   pub readonly is_running: Bool = false,
   pub is_showing_help: Bool = true,
   pub inquiry: Inquiry? = none,
-
-  // These have an entry for each day. `best` only counts mornings that ran to their end.
-  mornings: List<Morning>,
-  pub readonly best: List<Int>,
-  best_lines: List<Line?>,  // the first to earn `best`, unless that's 0
-
-  // The line that stood before each change, oldest first. The game is copied at every key, so these
-  // are shared.
-  earlier_lines: List<List<Frozen<Line>>>,
 }
-  claim @day < week.size and @mornings.size == week.size and @best.size == week.size
-  claim @best_lines.size == week.size and @earlier_lines.size == week.size
+  claim @day < week.size and @days.size == week.size
 
   // The page is one that the list has, and only the first is shown of a list that has just changed.
-  claim @page == 0 or @page < listing.page_count(listing.entries(@mornings[@day], @cursor).size)
+  claim @page == 0 or @page < listing.page_count(listing.entries(@days[@day].morning, @cursor).size)
   claim every method {
     @page == 0
       or (@day == old @day
         and @cursor == old @cursor
-        and listing.entries(@mornings[@day], @cursor)
-          == listing.entries((old @mornings)[@day], @cursor))
-  }
-
-  // Whatever the player does, a day's best can only rise, to what its finished morning has earned.
-  claim every method {
-    every day, was in old @best {
-      @best[day] == was or (@best[day] > was and has_earned(@mornings[day], @best[day]))
-    }
+        and listing.entries(@days[@day].morning, @cursor)
+          == listing.entries((old @days)[@day].morning, @cursor))
   }
 
   // Every line that's kept is one of its own day's, so the game never saves what it would refuse.
   claim every day in 0..week.size {
     start = week[day].line
-    start.can_become(@mornings[day].line)
-      and (if @best_lines[day] is some(line) { start.can_become(line) })
-      and every line in @earlier_lines[day] { start.can_become(line.value) }
+    start.can_become(@days[day].morning.line)
+      and (if @days[day].best_line is some(line) { start.can_become(line) })
+      and every line in @days[day].earlier_lines { start.can_become(line.value) }
   }
 
   // A day's best is what its best line earns from that day's cartload, and without one it's 0.
   claim every day in 0..week.size {
-    @mornings[day].delivery == week[day].delivery and is_earned(@best[day], @best_lines[day], day)
+    @days[day].morning.delivery == week[day].delivery
+      and is_earned(@days[day].best, @days[day].best_line, day)
+  }
+
+  // Whatever the player does, a day's best can only rise, to what its finished morning has earned.
+  claim every method {
+    every day, was in old @days {
+      now = @days[day]
+      now.best == was.best or (now.best > was.best and has_earned(now.morning, now.best))
+    }
   }
 
   // A day's best line only changes with its best, to the line that has just earned that.
   claim every method {
-    every day, was in old @best {
-      @best_lines[day]
-        == if @best[day] == was { (old @best_lines)[day] } else { @mornings[day].line }
+    every day, was in old @days {
+      now = @days[day]
+      now.best_line == if now.best == was.best { was.best_line } else { now.morning.line }
     }
   }
 
   // No line is forgotten, except by going back from it to the one before.
   claim every pub method {
-    every day in 0..week.size {
-      before = lines_so_far((old @earlier_lines)[day], (old @mornings)[day])
-      now = lines_so_far(@earlier_lines[day], @mornings[day])
-      now == before
-        or now == before + [@mornings[day].line]
-        or now + [(old @mornings)[day].line] == before
+    every day, was in old @days {
+      now = @days[day]
+      now.history() == was.history()
+        or now.history() == was.history() + [now.morning.line]
+        or now.history() + [was.morning.line] == was.history()
     }
   }
 
-spec fn lines_so_far(earlier: [Frozen<Line>], morning: Morning) -> [Line] {
-  earlier.map(line => line.value) + [morning.line]
-}
-
 // Each line that the day has had in this sitting and that hasn't been undone. The last is on the
 // belt.
-spec fn App.history(self, day: Size) -> [Line] { lines_so_far(@earlier_lines[day], @mornings[day]) }
+spec fn DayState.history(self) -> [Line] {
+  @earlier_lines.map(line => line.value) + [@morning.line]
+}
 
 spec fn is_earned(best: Int, best_line: Line?, day: Int) -> Bool {
   line = best_line else return best == 0
@@ -99,17 +100,14 @@ spec fn has_earned(morning: Morning, coins: Int) -> Bool {
 
 pub fn App.new() -> App {
   proof every_dial_starts_on_a_notch()
-  App {
-    mornings: week.map(day => Morning.new(day.line, day.delivery)),
-    best: List.filled(week.size, 0),
-    best_lines: List.filled(week.size, none),
-    earlier_lines: List.filled(week.size, []),
-  }
+  App { days: week.map(day => DayState { morning: Morning.new(day.line, day.delivery) }) }
 }
 
 pub fn App.today(self) -> read Day { week[@day] }
 
-pub fn App.morning(self) -> read Morning { @mornings[@day] }
+pub fn App.morning(self) -> read Morning { @days[@day].morning }
+
+pub fn App.best(self, day: Size) -> Int { @days[day].best }
 
 pub fn App.listed(self) -> List<Entry> { listing.entries(@morning(), @cursor) }
 
@@ -132,15 +130,15 @@ fn App.set_morning(edit self, take morning: Morning) {
   proved require @today().line.can_become(morning.line)
 
   if @page > 0 and listing.entries(morning, @cursor) != @listed() { @page = 0 }
-  @mornings[@day] = morning
+  @days[@day].morning = morning
 }
 
 // The week goes round, and each day stays as it was left.
 pub fn App.change_day(edit self, offset: Int) {
-  claim @mornings == old @mornings
+  claim @days == old @days
 
   // The days' belts differ, and the cursor is never left on a place that the new one lacks.
-  claim @mornings[@day].line.belt.has(@cursor)
+  claim @days[@day].morning.line.belt.has(@cursor)
 
   @day = (@day + offset).floor_mod(week.size)
   @cursor = :pad(0)
@@ -150,10 +148,10 @@ pub fn App.change_day(edit self, offset: Int) {
 
 // Only a finished morning counts, and a worse one takes nothing away.
 spec fn App.has_kept_score(self, earlier: App) -> Bool {
-  @best.size == earlier.best.size and every day, was in earlier.best {
-    morning = @mornings[day]
-    @best[day]
-      == if day == @day and morning.is_over() { max(was, morning.total_worth()) } else { was }
+  every day, was in earlier.days {
+    now = @days[day]
+    is_scored = day == @day and now.morning.is_over()
+    now.best == if is_scored { max(was.best, now.morning.total_worth()) } else { was.best }
   }
 }
 
@@ -177,9 +175,9 @@ fn App.record_best(edit self) {
   claim @has_kept_score(old self)
 
   earned = @morning().earnings()
-  if earned > @best[@day] {
+  if earned > @days[@day].best {
     proof earns_the_same_again(@morning(), earned)
-    (@best[@day], @best_lines[@day]) = (earned, @morning().line)
+    (@days[@day].best, @days[@day].best_line) = (earned, @morning().line)
   }
 }
 
@@ -188,8 +186,8 @@ pub fn App.step(edit self) {
   claim @has_kept_score(old self)
 
   // This is why skipping to the end gets there.
-  spec earlier = (old @mornings)[old @day]
-  claim earlier.is_over() or @mornings[@day].most_steps_left() < earlier.most_steps_left()
+  spec earlier = (old @days)[old @day].morning
+  claim earlier.is_over() or @days[@day].morning.most_steps_left() < earlier.most_steps_left()
 
   @is_running = false
   @advance()
@@ -235,21 +233,20 @@ pub fn App.move_cursor(edit self, direction: Direction) {
 
 // Either nothing at all has happened, or today has a new line, with the old one kept for undoing.
 spec fn App.has_at_most_changed_line(self, earlier: App) -> Bool {
-  if @mornings[@day].line == earlier.mornings[@day].line { return self == earlier }
-  @history(@day) == earlier.history(@day) + [@mornings[@day].line] and @has_only_rebuilt(earlier)
+  if @days[@day].morning.line == earlier.days[@day].morning.line { return self == earlier }
+  @days[@day].history() == earlier.days[@day].history() + [@days[@day].morning.line]
+    and @has_only_rebuilt(earlier)
 }
 
 // The belt has stopped with the rubbish in the cart. The cursor, the bests and the other days stay.
 spec fn App.has_only_rebuilt(self, earlier: App) -> Bool {
   not @is_running
-    and @mornings[@day].steps == 0
+    and @days[@day].morning.steps == 0
     and @day == earlier.day
     and @cursor == earlier.cursor
-    and @best == earlier.best
-    and @best_lines == earlier.best_lines
-    and every day in 0..week.size {
-      day == @day
-        or (@mornings[day] == earlier.mornings[day] and @history(day) == earlier.history(day))
+    and every day, was in earlier.days {
+      now = @days[day]
+      now.best == was.best and now.best_line == was.best_line and (day == @day or now == was)
     }
 }
 
@@ -280,9 +277,9 @@ pub fn App.turn_dial(edit self, turn: Turn) {
 
 pub fn App.bring_back_best_line(edit self) {
   claim @has_at_most_changed_line(old self)
-  claim if @best_lines[@day] is some(line) { @morning().line == line } else { self == old self }
+  claim if @days[@day].best_line is some(line) { @morning().line == line } else { self == old self }
 
-  if @best_lines[@day] is some(line) { @change_line(line) }
+  if @days[@day].best_line is some(line) { @change_line(line) }
 }
 
 pub fn App.bring_back_starting_line(edit self) {
@@ -293,31 +290,31 @@ pub fn App.bring_back_starting_line(edit self) {
 
 pub fn App.copy_yesterdays_line(edit self) {
   claim @has_at_most_changed_line(old self)
-  claim @morning().line.is_set_out_like(@mornings[if @day == 0 { 6 } else { @day - 1 }].line)
+  claim @morning().line.is_set_out_like(@days[if @day == 0 { 6 } else { @day - 1 }].morning.line)
   claim @morning().line.keeps_spare_dials((old self).morning().line)
 
   var line = @morning().line
-  line.set_out_like(@mornings[(@day - 1).floor_mod(week.size)].line)
+  line.set_out_like(@days[(@day - 1).floor_mod(week.size)].morning.line)
   @change_line(line)
 }
 
 pub fn App.undo(edit self) {
-  claim if (old self).history(@day).size == 1 {
+  claim if (old self).days[@day].history().size == 1 {
     self == old self
   } else {
-    @history(@day) + [(old @mornings)[@day].line] == (old self).history(@day)
+    @days[@day].history() + [(old @days)[@day].morning.line] == (old self).days[@day].history()
       and @has_only_rebuilt(old self)
   }
 
-  if @earlier_lines[@day].pop() is some(line) { @rebuild(line.value) }
+  if @days[@day].earlier_lines.pop() is some(line) { @rebuild(line.value) }
 }
 
 fn App.change_line(edit self, take line: Line) {
   proved require @today().line.can_become(line)
-  claim @has_at_most_changed_line(old self) and @mornings[@day].line == line
+  claim @has_at_most_changed_line(old self) and @days[@day].morning.line == line
 
   if line == @morning().line { return }
-  @earlier_lines[@day].push(Frozen.of(@morning().line))
+  @days[@day].earlier_lines.push(Frozen.of(@morning().line))
   @rebuild(line)
 }
 

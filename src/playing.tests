@@ -47,6 +47,8 @@ pub fn screen_after(keys: Str) -> Text {
   player.press(keys)
 }
 
+pub fn bests(app: App) -> List<Int> { List.filled_by(week.size, day => app.best(day)) }
+
 // The two rows above the keys, as one line.
 pub fn message(screen: Str) -> Text {
   screen.lines()[21..23].map(row => row.trim()).join(" ").trim()

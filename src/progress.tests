@@ -1,6 +1,6 @@
 import ./app { App }
 import ./days { week }
-import ./playing { Player, down, right, sunday_solution, up }
+import ./playing { Player, bests, down, right, sunday_solution, up }
 
 fn progress_after(keys: Str) -> Progress {
   var player = Player.new()
@@ -17,7 +17,7 @@ test "any line comes back from its text, with what it earned" (seed: u64) {
   var player = Player.with_any_line(seed)
   _ = player.press("e+x")
   var again = resumed(encode(player.app.progress()))
-  expect again.day == player.app.day and again.best == player.app.best
+  expect again.day == player.app.day and bests(again) == bests(player.app)
   for _ in 0..2 {
     expect again.morning().line == player.app.morning().line
     again.bring_back_best_line()
@@ -27,7 +27,7 @@ test "any line comes back from its text, with what it earned" (seed: u64) {
 
 test "a resumed game is past the help, at step 0 on pad A, with nothing to undo" {
   var app = resumed(encode(progress_after("{played}{right}  \r")))
-  expect app.day == 1 and app.cursor == :pad(0) and app.best == [30, 0, 0, 0, 0, 0, 131]
+  expect app.day == 1 and app.cursor == :pad(0) and bests(app) == [30, 0, 0, 0, 0, 0, 131]
   expect not app.is_showing_help and not app.is_running
   for _ in week {
     before = copy app
@@ -78,7 +78,7 @@ test "another day's line is refused, as the present line or as the best" {
 test "a best line that's been altered is worth what it now earns, and is refused if that's nothing" {
   var altered = progress_after(played)
   altered.days[0].best_line = week[0].line.layout()
-  expect resumed(encode(altered)).best[0] == 24
+  expect resumed(encode(altered)).best(0) == 24
 
   altered.days[0].best_line = Layout { ..week[0].line.layout(), bins: [none, none, none] }
   expect resumed(encode(altered)) fails Flaw.worthless_best
@@ -97,7 +97,7 @@ test "a damaged save is refused, or else each best is what its line earns" (at: 
 
   var app = resumed(contents) catch _ { return }
   for _ in week {
-    best = app.best[app.day]
+    best = app.best(app.day)
     if best > 0 {
       app.bring_back_best_line()
       app.skip_to_end()
@@ -136,5 +136,5 @@ const earlier_save: List<Text> = [
 test "a game that an earlier version saved opens just as it was" {
   app = resumed(earlier_save.join(""))
   expect app.progress() == progress_after(played)
-  expect app.day == 1 and app.best == [30, 0, 0, 0, 0, 0, 131]
+  expect app.day == 1 and bests(app) == [30, 0, 0, 0, 0, 0, 131]
 }

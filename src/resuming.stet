@@ -5,8 +5,8 @@ pub fn App.progress(self) -> Progress {
   claim @is_described_by(result)
 
   days = List.filled_by(week.size, day => {
-    best_line = @best_lines[day].map(line => line.layout())
-    DayProgress { line: @mornings[day].line.layout(), best_line }
+    best_line = @days[day].best_line.map(line => line.layout())
+    DayProgress { line: @days[day].morning.line.layout(), best_line }
   })
 
   Progress { day: @day, days }
@@ -20,15 +20,15 @@ spec fn App.is_described_by(self, saved: Progress) -> Bool {
 
 spec fn App.agrees_with(self, saved: DayProgress, day: Int) -> Bool {
   0 <= day < week.size
-    and saved.line == @mornings[day].line.layout()
-    and saved.best_line == @best_lines[day].map(line => line.layout())
+    and saved.line == @days[day].morning.line.layout()
+    and saved.best_line == @days[day].best_line.map(line => line.layout())
 }
 
 spec fn App.has_same_lines_and_best(self, other: App, day: Int) -> Bool {
   0 <= day < week.size
-    and @mornings[day].line == other.mornings[day].line
-    and @best_lines[day] == other.best_lines[day]
-    and @best[day] == other.best[day]
+    and @days[day].morning.line == other.days[day].morning.line
+    and @days[day].best_line == other.days[day].best_line
+    and @days[day].best == other.days[day].best
 }
 
 // Any game is resumed from its progress, with its day, its lines and its bests. That the progress
@@ -53,7 +53,7 @@ pub fn App.resume(saved: Progress) -> App {
   var app = App { ..App.new(), day: saved.day, is_showing_help: false }
   for index, day in week {
     invariant every later in index..week.size {
-      app.best[later] == 0 and app.best_lines[later] is none
+      app.days[later].best == 0 and app.days[later].best_line is none
     }
 
     invariant every earlier: App {
@@ -63,7 +63,7 @@ pub fn App.resume(saved: Progress) -> App {
     }
 
     line = day.line.rearranged(saved.days[index].line) else fail Flaw.impossible_line
-    app.mornings[index] = Morning.new(line, day.delivery)
+    app.days[index].morning = Morning.new(line, day.delivery)
 
     if saved.days[index].best_line is some(layout) {
       best_line = day.line.rearranged(layout) else fail Flaw.impossible_line
@@ -72,7 +72,7 @@ pub fn App.resume(saved: Progress) -> App {
       earned = morning.earnings()
       if earned <= 0 { fail Flaw.worthless_best }
       proof earns_the_same_again(morning, earned)
-      (app.best[index], app.best_lines[index]) = (earned, best_line)
+      (app.days[index].best, app.days[index].best_line) = (earned, best_line)
     }
   }
 

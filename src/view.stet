@@ -136,7 +136,7 @@ fn page(app: App, is_saved: Bool) -> Frame {
   } else {
     draw_header(edit frame, app, app.morning())
     board.draw(edit frame, app.morning(), app.cursor, followed: none)
-    panel.draw(edit frame, app.today(), app.morning(), app.best[app.day], app.cursor, app.page)
+    panel.draw(edit frame, app.today(), app.morning(), app.best(app.day), app.cursor, app.page)
     draw_keys(edit frame, line_hints)
   }
 
@@ -159,7 +159,7 @@ fn draw_header(edit frame: Frame, app: App, morning: Morning) {
     run("record {today.record}¢ ", faint),
   ]
   for index, day in week {
-    best = app.best[index]
+    best = app.best(index)
     (mark, style) = if best >= day.record {
       ("★", chosen)
     } else if best >= day.goal {

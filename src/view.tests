@@ -1,5 +1,5 @@
 import ./line { Line }
-import ./playing { Player, down, left, message, right, screen_after, sunday_solution, up }
+import ./playing { Player, bests, down, left, message, right, screen_after, sunday_solution, up }
 
 test "the machines show their tests, and the bins the purity that they need" {
   screen = screen_after("")
@@ -718,7 +718,7 @@ test "s, t, y and u give the lines that a player with a perfect memory would" (m
     }
 
     if diary.lines.last() != line { diary.lines.push(line) }
-    expect player.line() == line and player.app.best == diaries.map(kept => kept.best)
+    expect player.line() == line and bests(player.app) == diaries.map(kept => kept.best)
   }
 }
 
@@ -882,7 +882,7 @@ test "y sets out what a player would by hand, from any line onto any other" (see
 
   _ = player.press("y")
   expect player.line() == copied_by_hand(before.morning().line, yesterday.line)
-  expect player.app.best == before.best and player.app.cursor == before.cursor
+  expect bests(player.app) == bests(before) and player.app.cursor == before.cursor
   expect App.resume(player.app.progress()).morning().line == player.line()
 
   if player.line() != before.morning().line { _ = player.press("yu") }
