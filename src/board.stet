@@ -1,15 +1,26 @@
 // Draws the station: the cart, the belts with their machines, and the bins.
 import extra/tui { Frame, Run, Style }
 import ./belt { Belt, Place }
+import ./buyer { Buyer }
 import ./inquiry
 import ./morning { Load, Morning }
-import ./paint { bad, chosen, faint, good, page_width, plain, run, strong }
+import ./paint { bad, chosen, faint, good, pad_letter, page_width, plain, run, strong }
+import ./rubbish { Piece }
 
 const cart_row = 1
 const main_belt_row = 3
 const side_belt_row = 7
+
+// A pad's box ends one row below its belt. Then comes a row of chute, and then a bin's mouth.
+const rows_from_belt_to_mouth = 3
+
+// A bin's heap fills the rows from its mouth down to these.
+const purity_row = 11
+const scales_row = 12
 const floor_row = 13
-const column_width = 13
+
+// The bins stand wall to wall, and each pad is above the middle of one.
+const bin_width = 13
 
 // `followed` is picked out, along with the way that it has come.
 pub fn draw(edit frame: Frame, morning: Morning, cursor: Place, followed: Load?) {
@@ -26,8 +37,6 @@ pub fn draw(edit frame: Frame, morning: Morning, cursor: Place, followed: Load?)
   }
 }
 
-pub fn pad_letter(pad: Size) -> Text { "{Char(u8('A' + pad))}" }
-
 // Returns the middle of a pad, or the middle of a bin's mouth.
 fn position(belt: Belt, place: Place) -> (Int, Int) {
   (column, row) = match place {
@@ -36,12 +45,18 @@ fn position(belt: Belt, place: Place) -> (Int, Int) {
       (pad.column, if pad.is_on_side_belt { side_belt_row } else { main_belt_row })
     }
 
-    // Bins are taller when there's no side belt above them.
-    :bin(bin) => (bin, if belt.pads.any(pad => pad.is_on_side_belt) { 10 } else { 7 })
+    :bin(bin) => (bin, mouth_row(belt))
   }
 
-  margin = (page_width - belt.bin_count() * column_width) / 2
-  (margin + column * column_width + column_width / 2, row)
+  margin = (page_width - belt.bin_count() * bin_width) / 2
+  (margin + column * bin_width + bin_width / 2, row)
+}
+
+// Bins are taller when there's no side belt above them.
+fn mouth_row(belt: Belt) -> Int {
+  has_side_belt = belt.pads.any(pad => pad.is_on_side_belt)
+  lowest_belt_row = if has_side_belt { side_belt_row } else { main_belt_row }
+  lowest_belt_row + rows_from_belt_to_mouth
 }
 
 fn draw_cart(edit frame: Frame, morning: Morning) {
@@ -118,46 +133,58 @@ fn draw_pad(edit frame: Frame, morning: Morning, pad: Size, is_chosen: Bool, fol
 
 fn draw_bin(edit frame: Frame, morning: Morning, bin: Size, is_chosen: Bool, followed: Load?) {
   (middle, mouth) = position(morning.line.belt, :bin(bin))
+  left_wall = middle - bin_width / 2
   buyer = morning.line.buyer_at(bin)
-  border = if is_chosen {
-    chosen
-  } else if buyer is some(present) {
-    paint.material_style(present.material)
-  } else {
-    faint
+  border = bin_border(buyer, is_chosen)
+  contents = morning.pieces_at(:bin(bin))
+
+  draw_walls(edit frame, left_wall, mouth, border)
+  draw_heap(edit frame, left_wall + 1, mouth, purity_row, heap_symbols(morning, bin, followed))
+  frame.put(left_wall + 1, scales_row, paint.grams(contents.sum(piece => piece.grams())), faint)
+  paint.centred(edit frame, middle, floor_row, [bin_label(buyer, border, is_chosen)])
+  if buyer is some(present) { draw_sale(edit frame, middle, present, contents) }
+}
+
+fn bin_border(buyer: Buyer?, is_chosen: Bool) -> Style {
+  if is_chosen { return chosen }
+  if buyer is some(present) { paint.material_style(present.material) } else { faint }
+}
+
+fn draw_walls(edit frame: Frame, left: Int, mouth: Int, border: Style) {
+  for row in mouth..floor_row { frame.put(left, row, "│           │", border) }
+  frame.put(left, floor_row, "╰───────────╯", border)
+}
+
+fn bin_label(buyer: Buyer?, border: Style, is_chosen: Bool) -> Run {
+  style = Style { ..border, bold: buyer is not none, reverse: is_chosen }
+  match buyer?.material {
+    some(material) => run("{material.symbol} {material.title}", style)
+    none => run("Tip", style)
+  }
+}
+
+// Draws how pure the bin is, beside what its buyer asks, and what that earns.
+fn draw_sale(edit frame: Frame, middle: Int, buyer: Buyer, contents: [Piece]) {
+  is_clean = buyer.accepts(contents)
+  purity = match buyer.weigh(contents).purity() {
+    none => run("needs {buyer.purity}%", faint)
+    some(percent) if is_clean => run("{percent}% ≥ {buyer.purity}%", good)
+    some(percent) => run("{percent}% < {buyer.purity}%", bad)
   }
 
-  for row in mouth..floor_row { frame.put(middle - 6, row, "│           │", border) }
-  frame.put(middle - 6, floor_row, "╰───────────╯", border)
+  paint.centred(edit frame, middle, purity_row, [purity])
 
-  heap = loads_at(morning, :bin(bin)).map(load => {
+  payment = run("{buyer.payment(contents)}¢", if is_clean { good } else { faint })
+  paint.right_aligned(edit frame, middle + bin_width / 2, scales_row, [payment])
+}
+
+// One for each piece in the bin, in the order that they landed.
+fn heap_symbols(morning: Morning, bin: Size, followed: Load?) -> List<Run> {
+  loads_at(morning, :bin(bin)).map(load => {
     var symbol = paint.heap_symbol(load.now.piece)
     if inquiry.is_stray(morning.line, bin, load.now.piece) { symbol.style.color = :red }
     marked(symbol, followed == load)
   })
-
-  draw_heap(edit frame, middle - 5, mouth, floor_row - 2, heap)
-
-  contents = morning.pieces_at(:bin(bin))
-  frame.put(middle - 5, floor_row - 1, paint.grams(contents.sum(piece => piece.grams())), faint)
-  label = Style { ..border, bold: buyer is not none, reverse: is_chosen }
-  present = buyer else return paint.centred(edit frame, middle, floor_row, [run("Tip", label)])
-
-  material = present.material
-  name = run("{material.symbol} {material.title}", label)
-  paint.centred(edit frame, middle, floor_row, [name])
-
-  is_clean = present.accepts(contents)
-  purity = match present.weigh(contents).purity() {
-    none => run("needs {present.purity}%", faint)
-    some(percent) if is_clean => run("{percent}% ≥ {present.purity}%", good)
-    some(percent) => run("{percent}% < {present.purity}%", bad)
-  }
-
-  paint.centred(edit frame, middle, floor_row - 2, [purity])
-
-  payment = run("{present.payment(contents)}¢", if is_clean { good } else { faint })
-  paint.right_aligned(edit frame, middle + 6, floor_row - 1, [payment])
 }
 
 // Fills the rows from the bottom, spread out if there's room. A heap that overflows shows its top.

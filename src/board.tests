@@ -22,7 +22,7 @@ fn find_bins(screen: Screen) -> List<Int> {
   List.filled_by(80, column => Int(column)).filter(column => screen.cells[13][column].text == "╰")
 }
 
-fn mouth_row(screen: Screen, wall: Int) -> Int {
+fn find_mouth(screen: Screen, wall: Int) -> Int {
   if screen.cells[9][wall].text == "│" { 7 } else { 10 }
 }
 
@@ -187,7 +187,7 @@ fn picked_out(screen: Screen, place: Place) -> Text {
     }
     :bin(bin) => {
       wall = find_bins(screen)[bin]
-      (wall + 1, mouth_row(screen, wall), 11)
+      (wall + 1, find_mouth(screen, wall), 11)
     }
   }
 
@@ -205,7 +205,7 @@ fn lit_places(screen: Screen, belt: Belt) -> List<Place> {
   }
 
   for bin, wall in find_bins(screen) {
-    if screen.cells[mouth_row(screen, wall) - 1][wall + 6].style.color == :yellow {
+    if screen.cells[find_mouth(screen, wall) - 1][wall + 6].style.color == :yellow {
       lit.push(:bin(bin))
     }
   }

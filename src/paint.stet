@@ -5,6 +5,9 @@ import ./rubbish { Material, Piece }
 pub const page_width = 80
 pub const page_height = 24
 
+// A message has two rows, above the keys on the last.
+pub const message_row = page_height - 3
+
 pub const plain = Style {}
 pub const faint = Style { dim: true }
 pub const strong = Style { bold: true }
@@ -38,6 +41,8 @@ pub fn heap_symbol(piece: Piece) -> Run {
   material = piece.parts[0].material
   run(material.symbol, Style { ..material_style(material), underline: piece.is_joined() })
 }
+
+pub fn pad_letter(pad: Size) -> Text { "{Char(u8('A' + pad))}" }
 
 pub fn grams(weight: Int) -> Text { "{weight.with_commas()} g" }
 

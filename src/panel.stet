@@ -1,19 +1,17 @@
 // Draws what's below the station: what the number keys would put at the cursor, and what's there.
 import extra/tui { Frame, Run, Style }
 import ./belt { Place }
-import ./board { pad_letter }
 import ./days { Day }
 import ./line { Line }
 import ./listing { Entry, Mark }
 import ./machine { Verdict }
 import ./morning { Morning }
-import ./paint { bad, chosen, faint, good, page_width, plain, run, strong }
+import ./paint { bad, chosen, faint, good, pad_letter, page_width, plain, run, strong }
 
 const choices_row = 14
 const heading_row = 15
 const list_row = 16
 const list_rows = listing.places_on_page / 2
-const message_row = 21
 
 pub fn draw(edit frame: Frame, day: Day, morning: Morning, best: Int, cursor: Place, page: Size) {
   line = morning.line
@@ -28,7 +26,7 @@ pub fn draw(edit frame: Frame, day: Day, morning: Morning, best: Int, cursor: Pl
     :bin(_) => "Nothing has landed here."
   })
 
-  paint.paragraph(edit frame, message_row, message(day, morning) + reminder(morning, best))
+  paint.paragraph(edit frame, paint.message_row, message(day, morning) + reminder(morning, best))
 }
 
 fn entry_mark(mark: Mark) -> Run {

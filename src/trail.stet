@@ -1,13 +1,19 @@
 // Draws an inquiry below the station: each stop that a stray made, and why it went on as it did.
 import extra/tui { Frame, Run }
-import ./board { pad_letter }
 import ./inquiry { Inquiry }
 import ./line { Line }
 import ./morning { Stop }
-import ./paint { bad, chosen, faint, plain, run, strong }
+import ./paint { bad, chosen, faint, pad_letter, plain, run, strong }
 
 const heading_row = 14
-const message_row = 21
+
+// Where each part of a stop's row begins. The first column is for the ▸.
+//
+//     ▸A Crusher ≥ 5 cm   ◆+■ jam jar 9%■      12 cm 220 g  at least 5 cm: crushed
+const station_column = 1
+const piece_column = 20
+const measurements_column = 41
+const reason_column = 54
 
 pub fn draw(edit frame: Frame, following: Inquiry) {
   stray = following.stray()
@@ -21,13 +27,13 @@ pub fn draw(edit frame: Frame, following: Inquiry) {
     style = if at == following.stop { chosen } else { plain }
     (station, reason) = explain(line, stop)
     frame.put(0, row, if at == following.stop { "▸" } else { "" }, chosen)
-    frame.put(1, row, station, style)
-    frame.put_row(20, row, paint.described(stop.piece))
-    frame.put(41, row, paint.measurements(stop.piece), plain)
-    frame.put(54, row, reason, style)
+    frame.put(station_column, row, station, style)
+    frame.put_row(piece_column, row, paint.described(stop.piece))
+    frame.put(measurements_column, row, paint.measurements(stop.piece), plain)
+    frame.put(reason_column, row, reason, style)
   }
 
-  paint.paragraph(edit frame, message_row, harm(following))
+  paint.paragraph(edit frame, paint.message_row, bin_report(following))
 }
 
 fn bin_name(line: Line, bin: Size) -> Text {
@@ -48,7 +54,7 @@ fn explain(line: Line, stop: Stop) -> (Text, Text) {
 
 // Judges the bin as it stood when the inquiry began. The station above may be drawn at an earlier
 // step, so this says when that was.
-fn harm(following: Inquiry) -> List<Run> {
+fn bin_report(following: Inquiry) -> List<Run> {
   stray = following.stray()
   morning = following.morning
   buyer = morning.line.buyer_at(stray.bin)
