@@ -1,10 +1,8 @@
-import ./rubbish { Grams, Part }
+import ./catalogue { jam_jar }
+import ./helpers/sorting { lump }
+import ./rubbish { Grams }
 
 const glassworks = Buyer { material: :glass, purity: 95, coins_per_kg: 20 }
-
-fn lump(material: Material, grams: Grams) -> Piece {
-  Piece.single(Part { name: "lump", material, grams, length: 10 })
-}
 
 test "a bin that's exactly pure enough is paid for its glass alone" {
   expect glassworks.payment([lump(:glass, 9500), lump(:muck, 500)]) == 190
@@ -22,9 +20,8 @@ test "an empty bin has no purity, and earns nothing" {
 }
 
 test "a cap that's still on its jar counts against the bin" {
-  jar = Piece { name: "jar", parts: lump(:glass, 200).parts + lump(:steel, 20).parts }
-  expect glassworks.weigh([jar]) == Weighing { wanted: 200, total: 220 }
-  expect glassworks.payment([jar]) == 0
+  expect glassworks.weigh([jam_jar]) == Weighing { wanted: 200, total: 220 }
+  expect glassworks.payment([jam_jar]) == 0
 }
 
 test "adding muck never raises the payment" (contents: List<Piece>, grams: Grams) {

@@ -1,6 +1,6 @@
 import ./belt { Pad, Place }
+import ./helpers/sorting { finished }
 import ./machine { Machine }
-import ./morning { Morning }
 import ./rubbish { Material }
 
 data Solution { pads: List<Machine>, bins: List<Material?> }
@@ -50,21 +50,17 @@ fn arranged(day: Day, solution: Solution) -> Line {
   line
 }
 
-fn earnings(line: Line, day: Day) -> Int {
-  var morning = Morning.new(line, day.delivery)
-  morning.finish()
-  morning.earnings()
-}
-
 test "every day's record can be reached, and wins the day" {
   index = each(0..week.size)
   day = week[index]
-  expect earnings(arranged(day, solutions[index]), day) == day.record
+  expect finished(arranged(day, solutions[index]), day.delivery).earnings() == day.record
   expect day.record >= day.goal
 }
 
 test "no day is won by the line that it starts with" {
-  for day in week { expect earnings(day.line, day) < day.goal }
+  for day in week {
+    expect finished(day.line, day.delivery).earnings() < day.goal
+  }
 }
 
 test "every machine starts on a notch of its dial" {
@@ -157,8 +153,8 @@ type Moves = List<Move> where it.size <= 12
 
 // Gives each buyer in turn the bin that pays most. Nothing is ever pure enough for two of them.
 fn well_sold(line: Line, day: Day) -> Line {
-  var morning = Morning.new(line, day.delivery), sold = line
-  morning.finish()
+  morning = finished(line, day.delivery)
+  var sold = line
   bins = List.filled_by(line.belt.bin_count(), bin => morning.pieces_at(:bin(bin)))
   for choice, buyer in line.buyers {
     best = bins.find_max_by(contents => buyer.payment(contents)) else panic("a belt has bins")
@@ -183,5 +179,5 @@ test "the search finds what any line really earns" (index: u8, items: [u8; 4], m
     }
   }
 
-  expect day.allows(earnings(well_sold(line, day), day))
+  expect day.allows(finished(well_sold(line, day), day.delivery).earnings())
 }

@@ -1,14 +1,10 @@
 import ./catalogue
 import ./days { week }
-
-fn finished(line: Line, day: Size) -> Morning {
-  var morning = Morning.new(line, week[day].delivery)
-  morning.finish()
-  morning
-}
+import ./helpers/sorting { finished }
 
 fn stray_titles(day: Size) -> List<Text> {
-  strays(finished(week[day].line, day)).map(stray => "{stray.count} {stray.load.now.piece.title()}")
+  strays(finished(week[day].line, week[day].delivery))
+    .map(stray => "{stray.count} {stray.load.now.piece.title()}")
 }
 
 test "good rubbish in the tip has strayed, and muck there hasn't" {
@@ -23,7 +19,7 @@ test "a stray that spoils a bin comes before a heavier one in the tip" {
   var line = week[0].line
   line.put(:bin(0), 0)
   line.put(:bin(1), 1)
-  expect strays(finished(line, 0)).map(stray => stray.load.now.piece.name)
+  expect strays(finished(line, week[0].delivery)).map(stray => stray.load.now.piece.name)
     == ["grit", "food tin", "beer bottle", "wine bottle"]
 }
 
@@ -31,7 +27,8 @@ test "a jar has strayed into the glass bin if its cap is still on" {
   var line = week[2].line
   line.clear(:pad(0))
   line.clear(:pad(1))
-  expect strays(finished(line, 2)).any(stray => stray.bin == 3 and stray.load.now.piece.is_joined())
+  expect strays(finished(line, week[2].delivery))
+    .any(stray => stray.bin == 3 and stray.load.now.piece.is_joined())
 }
 
 test "only a joined piece's wrong part is misplaced" {
@@ -41,7 +38,8 @@ test "only a joined piece's wrong part is misplaced" {
 }
 
 test "a shard rewinds through the crusher into the jar that it came from" {
-  var inquiry = Inquiry.open(finished(week[2].line, 2), :pad(0)) else panic("shards stray")
+  var inquiry =
+    Inquiry.open(finished(week[2].line, week[2].delivery), :pad(0)) else panic("shards stray")
   var titles = List<Text>()
   for _ in 0..5 {
     titles.push(inquiry.followed().now.piece.title())
@@ -65,7 +63,7 @@ test "at every stop, the piece that's followed is in the scene exactly once" (
     line.put(:pad(swap / 8 % line.belt.pads.size), swap % line.machines.size)
   }
 
-  var inquiry = Inquiry.open(finished(line, index), :pad(0)) else return
+  var inquiry = Inquiry.open(finished(line, week[index].delivery), :pad(0)) else return
   for _ in inquiry.strays.map(stray => stray.bin) {
     for _ in inquiry.trail() {
       followed = inquiry.followed()

@@ -1,8 +1,4 @@
-import ./rubbish { Part }
-
-fn lump(material: Material, grams: Grams, length: Centimetres) -> Piece {
-  Piece.single(Part { name: "lump", material, grams, length })
-}
+import ./helpers/sorting { lump }
 
 fn capped_jar(glass: Grams, steel: Grams) -> Piece {
   Piece { name: "jar", parts: lump(:glass, glass, 12).parts + lump(:steel, steel, 7).parts }

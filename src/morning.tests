@@ -1,12 +1,8 @@
 import ./belt { Belt }
 import ./buyer { Buyer }
+import ./catalogue { grit, jam_jar }
 import ./machine { Machine }
-import ./rubbish { Part }
 
-const jar = Part { name: "jar", material: :glass, grams: 200, length: 12 }
-const lid = Part { name: "lid", material: :steel, grams: 20, length: 7 }
-const jam_jar = Piece { name: "jam jar", parts: [jar, lid] }
-const grit = Piece.single(Part { name: "grit", material: :muck, grams: 120, length: 2 })
 const glassworks = Buyer { material: :glass, purity: 98, coins_per_kg: 30 }
 
 // The glass bin is at the end of a straight belt.

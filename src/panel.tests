@@ -1,4 +1,5 @@
 // Reads what's below the station, and checks it against the line and the morning's pieces.
+import ./helpers/sorting { fate, finished }
 import ./inquiry
 import ./playing { Player, Screen, description, down, left, letters, right, up }
 import ./rubbish { Piece }
@@ -45,21 +46,17 @@ fn numbered(names: [Text]) -> Text {
   List.filled_by(names.size, at => "{at + 1} {names[at]}").join(" ")
 }
 
-// What a pad should list, in order. This goes by the trails of the finished morning, and tells each
-// mark from where the piece went next, and not from the machine.
+// What a pad should list, in order, going by the trails of the finished morning.
 fn expected_at_pad(morning: Morning, pad: Size) -> List<Text> {
-  var ended = morning, visits = List<(Piece, Text)>()
-  ended.finish()
-  for load in ended.loads {
+  var visits = List<(Piece, Text)>()
+  for load in finished(morning.line, morning.delivery).loads {
     trail = load.past + [load.now]
     at = trail.find_where(stop => stop.place == :pad(pad)) else continue
 
     // Fragments share the trail of what they came from, so only the first of them counts it.
     if trail[at + 1..].any(stop => stop.fragment > 0) { continue }
     (here, next) = (trail[at], trail[at + 1])
-    is_dropped = next.place == morning.line.belt.pads[pad].chute
-    mark = if is_dropped { "↓" } else if next.piece != here.piece { "✕" } else { "→" }
-    visits.push((here.piece, mark))
+    visits.push((here.piece, fate(morning.line.belt.pads[pad], here, next).arrow))
   }
 
   pieces = visits.map(visit => visit.0)
@@ -305,8 +302,7 @@ test "whatever is pressed, the page only changes by m or with what's listed" (pr
   }
 }
 
-// Tells what each pad did in the morning's latest step from where its pieces went, and not from
-// its machine.
+// What each pad did in the morning's latest step, going by the pieces' trails.
 fn latest_moves(morning: Morning) -> Text {
   var told = "Next:"
   for index, pad in morning.line.belt.pads {
@@ -314,9 +310,7 @@ fn latest_moves(morning: Morning) -> Text {
     for load in morning.loads {
       from = load.past.last() else continue
       if from.place != :pad(index) or load.item + 1 + load.past.size != morning.steps { continue }
-      is_crushed = load.now.piece != from.piece
-      mark = if load.now.place == pad.chute { "↓" } else if is_crushed { "✕" } else { "→" }
-      moves.push_unique("{from.piece.title()} {mark}")
+      moves.push_unique("{from.piece.title()} {fate(pad, from, load.now).arrow}")
     }
 
     if not moves.is_empty() { told.add(" {letters[index]} {moves.join(" ")}") }
@@ -357,8 +351,7 @@ test "the longest forecasts and lists, with everything crushed into one bin, are
 }
 
 test "earning exactly the goal wins the day, and a coin less doesn't" {
-  var morning = Morning.new(days.week[0].line, days.week[0].delivery)
-  morning.finish()
+  morning = finished(days.week[0].line, days.week[0].delivery)
   results = [(25, 26), (24, 25), (24, 24)].map(((goal, record)) => {
     message(Day { ..days.week[0], goal, record }, morning)[0].text
   })

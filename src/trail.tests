@@ -1,4 +1,5 @@
 // Reads an inquiry off the screen, and checks it against the way that the pieces went.
+import ./helpers/sorting { fate }
 import ./inquiry { is_stray }
 import ./morning { Load }
 import ./playing { Player, description, down, left, letters }
@@ -7,7 +8,6 @@ fn owner(line: Line, bin: Size) -> Text {
   if line.buyer_at(bin) is some(buyer) { "{buyer.material.name} bin" } else { "tip" }
 }
 
-// What each pad did is told from where the piece went next, and not from the machine.
 fn expected_rows(line: Line, load: Load) -> List<Text> {
   stops = load.past + [load.now]
   List.filled_by(stops.size, at => {
@@ -17,12 +17,10 @@ fn expected_rows(line: Line, load: Load) -> List<Text> {
       :pad(index) => index
     }
 
-    next = stops[at + 1]
-    is_dropped = next.place == line.belt.pads[pad].chute
-    fate = if is_dropped { "dropped" } else if next.piece != piece { "crushed" } else { "rode on" }
-    machine = line.machine_at(pad) else return "{letters[pad]} empty {description(piece)} {fate}"
+    outcome = fate(line.belt.pads[pad], stops[at], stops[at + 1]).words
+    machine = line.machine_at(pad) else return "{letters[pad]} empty {description(piece)} {outcome}"
     "{letters[pad]} {machine.title()} {machine.label()} {description(piece)} "
-      + "{machine.finding(piece)}: {fate}"
+      + "{machine.finding(piece)}: {outcome}"
   })
 }
 

@@ -1,3 +1,4 @@
+import ./helpers/sorting { finished }
 import ./line { Line }
 import ./playing { Player, bests, down, left, message, right, screen_after, sunday_solution, up }
 
@@ -400,15 +401,9 @@ fn model_purity(morning: Morning, bin: Size) -> Int? {
   wanted.sum(part => part.grams) * 100 / parts.sum(part => part.grams)
 }
 
-fn ended(morning: Morning) -> Morning {
-  var rest = morning
-  rest.finish()
-  rest
-}
-
 // The morning at the moment that the text names.
 fn moment_in(text: Str, morning: Morning) -> Morning {
-  if text.contains("the end of the morning") { return ended(morning) }
+  if text.contains("the end of the morning") { return finished(morning.line, morning.delivery) }
   rest = text.cut_text("step ").1 else panic("no moment is named in: {text}")
   morning.at_step(rest.cut(' ').0.to_int() else panic("can't read the step in: {text}"))
 }
@@ -444,7 +439,7 @@ test "a bin that's called spoiled earns nothing that morning" (visit: Visit) {
   for Sighting { screen, began, bin } in sightings(visit) {
     if not screen.contains("is spoiled") { continue }
     buyer = began.line.buyer_at(bin) else panic("the tip can't be spoiled")
-    expect buyer.payment(ended(began).pieces_at(:bin(bin))) == 0
+    expect buyer.payment(finished(began.line, began.delivery).pieces_at(:bin(bin))) == 0
   }
 }
 
@@ -712,7 +707,7 @@ test "s, t, y and u give the lines that a player with a perfect memory would" (m
         line = diary.lines[diary.lines.size - 1]
       }
       :finish => {
-        earned = ended(Morning.new(line, week[day].delivery)).earnings()
+        earned = finished(line, week[day].delivery).earnings()
         if earned > diary.best { (diary.best, diary.best_line) = (earned, line) }
       }
     }
