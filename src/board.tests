@@ -1,7 +1,8 @@
 // Reads the station off the screen, and checks it against the morning's pieces, part by part. It
 // finds things by their outlines, and uses none of the drawing's or the buyers' arithmetic.
 import colors { ColorSupport }
-import ./playing { Player, Screen, down, is_red, letters, sunday_solution }
+import ./helpers/keys { down, sunday_solution }
+import ./helpers/playing { Player, Screen, is_red, letters }
 import ./rubbish { Part, Piece }
 
 // Returns the top left corner of the pad that has this one's letter.
@@ -235,7 +236,7 @@ fn check_rewinding(take player: Player) {
       symbols = now.piece.parts.map(part => part.material.symbol)
       expect picked_out(screen, now.place)
         == if now.place is :pad(_) { symbols.join("+") } else { "{symbols[0]}" }
-      _ = player.press(playing.left)
+      _ = player.press(keys.left)
     }
 
     _ = player.press(down)

@@ -1,5 +1,5 @@
+import ./helpers/playing { screen_after }
 import ./machine { Machine }
-import ./playing { screen_after }
 
 test "the whole help fits 80 by 24, with every key and the meaning of the picker's label" {
   rows = screen_after("?").lines().map(row => row.words().list().join(" "))

@@ -3,7 +3,8 @@ import sockets { FakeSignals }
 import system { FakeDisk, FakeEnv, FakeLog, FakeStdin, FakeStdout }
 import unix { FakeTerminal }
 import extra/tui { Frame, Pane }
-import ./playing { Player, down, is_red, left, right, screen_after, sunday_solution, up }
+import ./helpers/keys { ctrl_c, escape, game_keys, sunday_solution }
+import ./helpers/playing { Player, is_red, leave_screen, screen_after, terminal_frame }
 
 fn env_with_home() -> FakeEnv {
   var env = FakeEnv.new()
@@ -30,7 +31,7 @@ test "q quits, and the terminal is put back" {
 
 test "Ctrl-C isn't a success" {
   run_as_written()
-  Stdin.after(1s, "\x03")
+  Stdin.after(1s, ctrl_c)
   expect main() == 130
 }
 
@@ -41,7 +42,7 @@ fn resize_after(time: Duration, columns: Int, rows: Int) {
 
 test "in a small window, q and Ctrl-C still end the game" {
   run_as_written()
-  ending: (Text, u8) = each(("q", 0), ("\x03", 130))
+  ending: (Text, u8) = each(("q", 0), (ctrl_c, 130))
   resize_after(1s, 79, 24)
   Stdin.after(2s, ending.0)
   expect main() == ending.1 and Terminal.mode is :normal
@@ -70,12 +71,7 @@ fn terminal_after(keys: Str) -> Frame {
 }
 
 // What the terminal showed just before the game ended.
-fn last_frame() -> Frame {
-  leaves_the_screen = "\x1b[?1049l"
-  var pane = Pane.new(80, 24, 0)
-  _ = pane.push(Stdout.out.cut_bytes(leaves_the_screen).0)
-  pane.frame(0)
-}
+fn last_frame() -> Frame { terminal_frame(Stdout.out.cut_bytes(leave_screen).0) }
 
 test "with 16 colours, the cans in Sunday's plastic bin are red, and the plastic isn't" {
   Env.vars["TERM"] = "xterm"
@@ -108,8 +104,8 @@ test "the game never asks the terminal to report the mouse, even after a resize 
   }
 }
 
-const letter_keys = "123456x+=-tsubernpfm? \r\x7f\x08"
-const long_keys = [up, down, left, right, "\x1b[3~"]
+const letter_keys: List<Text> = game_keys.filter(key => key.size == 1 and key != escape)
+const long_keys: List<Text> = game_keys.filter(key => key.size > 1)
 
 // A terminal's reader has to tell these three kinds apart, so each is drawn as often as the others.
 type Press = escape | letter(u8) | long(u8)
@@ -120,8 +116,8 @@ test "keys that arrive together do just what they'd do one at a time" (presses: 
   _ = player.press(typed)
   for press in presses {
     key: Text = match press {
-      :escape => "\x1b"
-      :letter(at) => "{Char(letter_keys[at % letter_keys.size])}"
+      :escape => escape
+      :letter(at) => letter_keys[at % letter_keys.size]
       :long(at) => long_keys[at % long_keys.size]
     }
 

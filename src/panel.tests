@@ -1,7 +1,8 @@
 // Reads what's below the station, and checks it against the line and the morning's pieces.
+import ./helpers/keys { down, game_keys, left, right, up }
+import ./helpers/playing { Player, Screen, description, letters }
 import ./helpers/sorting { fate, finished }
 import ./inquiry
-import ./playing { Player, Screen, description, down, left, letters, right, up }
 import ./rubbish { Piece }
 
 // Everything in the list, down its left side and then its right.
@@ -260,34 +261,16 @@ test "m doesn't pause a running belt, whose steps turn back a bin's page but not
   expect screen.contains("step {steps + 1} ") and screen.contains("m: back to the top") == is_at_pad
 }
 
-const any_keys = [
-  left,
-  right,
-  up,
-  down,
-  " ",
-  "b",
-  "e",
-  "r",
-  "\r",
-  "f",
-  "?",
-  "n",
-  "p",
-  "x",
-  "+",
-  "5",
-]
-
 // Each of these keys is followed by m, or isn't.
 type Presses = List<(u8, Bool)> where it.size <= 12
 
 test "whatever is pressed, the page only changes by m or with what's listed" (presses: Presses) {
   var player = Player.new()
   _ = player.press(each("{long_pad_list}m", "{long_bin_list}m"))
+  other_keys = game_keys.filter(key => key != "m")
   for (key, turns_page) in presses {
     before = copy player.app
-    _ = player.press(any_keys[key % any_keys.size])
+    _ = player.press(other_keys[key % other_keys.size])
     now = copy player.app
     is_same =
       now.day == before.day and now.cursor == before.cursor and now.listed() == before.listed()

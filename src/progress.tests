@@ -1,6 +1,7 @@
 import ./app { App }
 import ./days { week }
-import ./playing { Player, bests, down, right, sunday_solution, up }
+import ./helpers/keys { monday_solution, right, sunday_solution, up }
+import ./helpers/playing { Player, bests }
 
 fn progress_after(keys: Str) -> Progress {
   var player = Player.new()
@@ -11,7 +12,7 @@ fn progress_after(keys: Str) -> Progress {
 fn resumed(contents: [u8]) -> App { App.resume(decode(contents)) }
 
 // Monday has a best line and another on the belt, Sunday is won, and the player is on Tuesday.
-const played = "2{down}1e{up}{right}+xp{sunday_solution[1..]}esnn+"
+const played = "{monday_solution}e{up}{right}+xp{sunday_solution[1..]}esnn+"
 
 test "any line comes back from its text, with what it earned" (seed: u64) {
   var player = Player.with_any_line(seed)

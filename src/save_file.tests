@@ -1,12 +1,12 @@
 // These tests run whole games as processes, on a simulated machine whose disk outlasts them.
 import sim
-import extra/tui { Pane }
 import server/scenarios {
   HostProcess, becomes_true, main_host, read_file, read_file_bytes, set_disk_fault, start_command,
   wait, write_file,
 }
+import ./helpers/keys { ctrl_c, monday_solution, right, sunday_solution }
+import ./helpers/playing { Player, leave_screen, screen_after, terminal_frame }
 import ./main
-import ./playing { Player, down, right, screen_after, sunday_solution }
 
 const usual_file = "/home/ann/.local/state/sorting-belt/save"
 
@@ -24,9 +24,7 @@ fn start_game(arguments: Str = "") -> HostProcess {
 fn play(game: HostProcess, keys: Str) -> Text {
   game.type_text(keys)
   wait(1s)
-  var pane = Pane.new(80, 24, 0)
-  _ = pane.push(game.terminal_output().bytes)
-  pane.frame(0).text()
+  terminal_frame(game.terminal_output()).text()
 }
 
 fn quit(game: HostProcess) {
@@ -51,6 +49,9 @@ fn save_after(keys: Str) -> Text {
   _ = player.press(keys)
   progress.encode(player.app.progress())
 }
+
+// A save with Monday's ★.
+fn starred_save() -> Text { save_after("{monday_solution}e") }
 
 // The message is all that reaches the terminal, so the game never took the screen.
 fn expect_refusal(arguments: Str, file: Str, reason: Str) {
@@ -203,9 +204,9 @@ test "of several games that start at once, just one gets the file" with scenario
 test "a line is kept, but not its step, and a morning that didn't end wins nothing" with scenarios {
   on_a_machine(() => {
     first = new_game()
-    expect play(first, "2{down}1{" ".repeat(11)}").contains("step 11 ")
+    expect play(first, "{monday_solution}{" ".repeat(11)}").contains("step 11 ")
     game = restart(first)
-    expect play(game, "") == screen_after("2{down}1np")
+    expect play(game, "") == screen_after("{monday_solution}np")
     expect play(game, "s") == screen_after("") and play(game, "t") == screen_after("")
     expect play(game, "ue").contains("★TWTFSS")
   })
@@ -219,7 +220,7 @@ test "the day, the lines and the wins outlast the game, however it ends" with sc
     last_screen = play(first, "snn+")
     match ending {
       0 => quit(first)
-      1 => first.type_text("\x03")
+      1 => first.type_text(ctrl_c)
       2 => first.signal(:kill)
       3 => first.signal(:hup)
       else => scenarios.power_loss()
@@ -245,7 +246,7 @@ test "the line that y sets out is saved" with scenarios {
 test "a win by a running belt is saved with no key" with scenarios {
   on_a_machine(() => {
     first = new_game()
-    _ = play(first, "2{down}1\r")
+    _ = play(first, "{monday_solution}\r")
     wait(5s)
     first.signal(:kill)
     expect play(start_game(), "").contains("★TWTFSS")
@@ -286,7 +287,7 @@ test "play goes on after a save fails, and the next that works clears the warnin
 }
 
 test "q, Ctrl-C and a signal try once more to save" with scenarios {
-  key: Text? = each("q", "\x03", none)
+  key: Text? = each("q", ctrl_c, none)
   on_a_machine(() => {
     game = game_that_cannot_save()
     set_disk_fault(:ok)
@@ -297,12 +298,12 @@ test "q, Ctrl-C and a signal try once more to save" with scenarios {
 }
 
 test "if the last try fails too, the game says why once the terminal is back" with scenarios {
-  (key, status): (Text, Int) = each(("q", 1), ("\x03", 130))
+  (key, status): (Text, Int) = each(("q", 1), (ctrl_c, 130))
   on_a_machine(() => {
     game = game_that_cannot_save()
     game.type_text(key)
     expect game.wait_for_exit(1s) == status
-    expect game.terminal_output().cut_text("\x1b[?1049l").1 is some(afterward)
+    expect game.terminal_output().cut_text(leave_screen).1 is some(afterward)
       and afterward.contains("{usual_file}: couldn't save your latest changes: the disk is full")
 
     set_disk_fault(:ok)
@@ -326,7 +327,7 @@ test "whatever fails, at most the change under way is lost, and not in silence" 
 }
 
 test "whatever fails as a game starts, its save is left as it was" with scenarios {
-  saved = save_after("2{down}1e")
+  saved = starred_save()
   on_a_machine(() => {
     quit(new_game())
     write_file(usual_file, saved)
@@ -338,7 +339,6 @@ test "whatever fails as a game starts, its save is left as it was" with scenario
 
 // The games below keep their save in the folder d, where other things happen to it.
 const in_d = "--save d/save"
-const monday_win = "s2{down}1e"
 const changed = "something else changed it"
 
 // Leaves the help if it shows, and types the keys.
@@ -353,7 +353,7 @@ fn expect_a_star_on_restart() { expect play(start_game(in_d), "").contains("★T
 
 // What the game printed once the terminal was back.
 fn parting_words(game: HostProcess) -> Text {
-  afterward = game.terminal_output().cut_text("\x1b[?1049l").1 else panic("it kept the screen")
+  afterward = game.terminal_output().cut_text(leave_screen).1 else panic("it kept the screen")
   afterward.cut_text("sorting-belt: ").1?.trim() else ""
 }
 
@@ -369,7 +369,7 @@ table Exit  | status: Int | unsaved_status: Int {
 fn leave(game: HostProcess, exit: Exit, reason: Text?) {
   match exit {
     :q => game.type_text("q")
-    :ctrl_c => game.type_text("\x03")
+    :ctrl_c => game.type_text(ctrl_c)
     :terminate => game.signal(:term)
     :hang_up => game.signal(:hup)
   }
@@ -408,7 +408,7 @@ test "a game that has lost its lock doesn't wipe out a second game's win" with s
       else => restore_d_from_a_copy()
     }
 
-    quit(game_in_d(monday_win))
+    quit(game_in_d("s{monday_solution}e"))
     expect play(first, "+").contains("Not saved")
     leave(first, :q, changed)
     expect_a_star_on_restart()
@@ -419,8 +419,8 @@ test "a save that's copied in is left alone, until the game's own is put back" w
   on_a_machine(() => {
     game = game_in_d("+")
     kept = read_file("d/save") else panic("it didn't save")
-    write_file("d/save", save_after(monday_win))
-    expect play(game, "+").contains("Not saved") and read_file("d/save") == save_after(monday_win)
+    write_file("d/save", starred_save())
+    expect play(game, "+").contains("Not saved") and read_file("d/save") == starred_save()
 
     write_file("d/save", kept)
     expect play(game, "+") == screen_after("+++")
@@ -444,7 +444,7 @@ test "a save that's copied in is no obstacle if it's just what's being saved" wi
 test "once a save that was copied in is moved away, q saves the open game" with scenarios {
   on_a_machine(() => {
     game = game_in_d("+")
-    write_file("d/save", save_after(monday_win))
+    write_file("d/save", starred_save())
     expect play(game, "+").contains("Not saved")
     main_host().run_function(() => io.rename("d/save", "d/other"))
     quit(game)
@@ -456,14 +456,14 @@ test "a link that's pointed at another save doesn't lead the game to overwrite i
   is_folder = each(true, false)
   on_a_machine(() => {
     main_host().run_function(() => io.make_folders(if is_folder { "one" } else { "d" }))
-    write_file("two/save", save_after(monday_win))
+    write_file("two/save", starred_save())
     if is_folder { point("d", "one") } else { point("d/save", "../mine") }
     game = game_in_d("+")
 
     if is_folder { point("d", "two") } else { point("d/save", "../two/save") }
     expect play(game, "+").contains("Not saved")
     leave(game, :q, changed)
-    expect read_file("two/save") == save_after(monday_win)
+    expect read_file("two/save") == starred_save()
   })
 }
 
@@ -471,7 +471,7 @@ test "a save that's copied in before a new game's first change is left alone" wi
   is_changed = each(true, false)
   on_a_machine(() => {
     game = game_in_d("")
-    write_file("d/save", save_after(monday_win))
+    write_file("d/save", starred_save())
     if is_changed {
       expect play(game, "+").contains("Not saved")
       leave(game, :q, changed)
@@ -486,8 +486,8 @@ test "a save that's copied in before a new game's first change is left alone" wi
 test "a save that was removed is written again as the game ends" with scenarios {
   (exit, is_resumed) = (each(Exit.all), each(false, true))
   on_a_machine(() => {
-    if is_resumed { write_file("d/save", save_after(monday_win)) }
-    game = game_in_d(if is_resumed { "" } else { monday_win })
+    if is_resumed { write_file("d/save", starred_save()) }
+    game = game_in_d(if is_resumed { "" } else { "{monday_solution}e" })
     remove("d/save")
     leave(game, exit, none)
     expect_a_star_on_restart()
@@ -497,7 +497,7 @@ test "a save that was removed is written again as the game ends" with scenarios 
 test "a game that ends with its folder gone, or another save in place, says so" with scenarios {
   (exit, other): (Exit, Text?) = (each(Exit.all), each(none, save_after("n")))
   on_a_machine(() => {
-    game = game_in_d(monday_win)
+    game = game_in_d("{monday_solution}e")
     if other is some(text) { write_file("d/save", text) } else { remove("d") }
     leave(game, exit, if other is none { "no such file or folder" } else { changed })
     expect read_file("d/save") == other
@@ -505,7 +505,7 @@ test "a game that ends with its folder gone, or another save in place, says so" 
 }
 
 test "a game that's already in its file ends without writing, even on a full disk" with scenarios {
-  reformatted = save_after(monday_win).replace(",", ",\r\n")
+  reformatted = starred_save().replace(",", ",\r\n")
   on_a_machine(() => {
     write_file("d/save", reformatted)
     game = game_in_d("")
@@ -615,7 +615,7 @@ type Steps = List<Step> where it.size <= 12
 fn watch(steps: [Step]) {
   on_a_machine(() => {
     var seats: List<Watched?> = [Watched.start(), none]
-    var copies: List<Text> = [save_after(monday_win), "", "junk"]
+    var copies: List<Text> = [starred_save(), "", "junk"]
     for step in steps + [Step.leave(0, :q), Step.leave(1, :q)] {
       match step {
         :open(seat) => if seats[seat] is none { seats[seat] = Watched.start() }
@@ -644,7 +644,7 @@ test "whatever has happened to the save, a game that ends is in it or says so" (
 test "whatever fails as a game writes its save again, it exits with 0 only if that lasts"
     with scenarios {
   on_a_machine(() => {
-    game = game_in_d(monday_win)
+    game = game_in_d("{monday_solution}e")
     remove("d/save")
     status = simulate(() => {
       game.type_text("q")
@@ -691,9 +691,9 @@ test "a save that's copied in while a game waits for a slow disk is left alone" 
 
     // The game has written what it means to put in place, and is waiting for that to be synced.
     expect becomes_true(1m, has_a_draft)
-    main_host().edit_disk(disk => disk.write_file("d/save", save_after(monday_win)))
+    main_host().edit_disk(disk => disk.write_file("d/save", starred_save()))
     wait(1m)
-    expect read_file("d/save") == save_after(monday_win)
+    expect read_file("d/save") == starred_save()
   })
 }
 

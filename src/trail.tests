@@ -1,8 +1,9 @@
 // Reads an inquiry off the screen, and checks it against the way that the pieces went.
+import ./helpers/keys { down, left }
+import ./helpers/playing { Player, description, letters }
 import ./helpers/sorting { fate }
 import ./inquiry { is_stray }
 import ./morning { Load }
-import ./playing { Player, description, down, left, letters }
 
 fn owner(line: Line, bin: Size) -> Text {
   if line.buyer_at(bin) is some(buyer) { "{buyer.material.name} bin" } else { "tip" }

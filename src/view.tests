@@ -1,6 +1,10 @@
+import ./helpers/keys {
+  change_keys, ctrl_c, delete, down, escape, game_keys, left, monday_solution, right,
+  sunday_solution, thursday_tie, thursday_win, up,
+}
+import ./helpers/playing { Player, bests, message, screen_after }
 import ./helpers/sorting { finished }
 import ./line { Line }
-import ./playing { Player, bests, down, left, message, right, screen_after, sunday_solution, up }
 
 test "the machines show their tests, and the bins the purity that they need" {
   screen = screen_after("")
@@ -112,8 +116,8 @@ test "no key or beat changes the game in a window that's too small, but q quits"
   (before, screen) = (copy player.app, player.press(""))
   size: (Int, Int) = each((79, 24), (80, 23), (200, 1), (1, 200), (0, 0))
   player.resize(size)
-  for key in List.filled_by(128, code => "{Char(u8(code))}") + [up, down, left, right, "\x1b[3~"] {
-    if key == "q" or key == "\x03" { continue }
+  for key in List.filled_by(128, code => "{Char(u8(code))}") + [up, down, left, right, delete] {
+    if key == "q" or key == ctrl_c { continue }
     player.session.advance(beat)
     _ = player.press(key)
     expect player.app == before and not player.session.has_quit()
@@ -125,9 +129,6 @@ test "no key or beat changes the game in a window that's too small, but q quits"
   _ = player.press("q")
   expect player.session.has_quit()
 }
-
-// Swaps the two machines, and then the two bins below them.
-const monday_solution = "2{down}1"
 
 test "reordering Monday's line wins the day, once the morning has run to its end" {
   expect screen_after(monday_solution).contains("A Magnet")
@@ -243,7 +244,7 @@ test "the help holds a running belt, which runs on when it's closed" {
   _ = player.press("\r?")
   player.session.advance(beat * 4)
   _ = player.look()
-  expect player.press(each("?", "\r", " ", "\x1b")).contains("step 0 ")
+  expect player.press(each("?", "\r", " ", escape)).contains("step 0 ")
   player.session.advance(beat)
   expect player.press("").contains("step 1 ")
 }
@@ -270,16 +271,10 @@ test "a bin that holds too much to show says so" {
   expect screen.contains("│…") and screen.contains("more kinds")
 }
 
-// Reaches Thursday's goal, but not its record.
-const thursday_win = "{right}3++{right}4{right}2-{down}1{left}2{left}3"
-
 test "reaching the goal but not the record earns a tick" {
   screen = screen_after("nnn{thursday_win}e")
   expect screen.contains("64¢ wins the day.") and screen.contains("MTW✓FSS")
 }
-
-// Earns Thursday's goal of 60¢, and not a coin more.
-const thursday_tie = "4+{right}1{right}++{right}-{down}1{left}3{left}{left}2"
 
 fn green_in_header(edit player: Player) -> Text {
   player.screen().cells[0]
@@ -362,8 +357,6 @@ test "a stray in the tip has no purity to report" {
 type Start = solved_sunday | day(u8)
 type Changes = List<u8> where it.size <= 6
 data Visit { start: Start, changes: Changes, stray: u8, rewinds: u8 }
-
-const change_keys = [left, right, up, down, "1", "2", "3", "4", "5", "6", "x", "+", "-"]
 
 // What she sees then. `began` is the morning as it stood when she pressed f.
 data Sighting { screen: Text, began: Morning, bin: Size }
@@ -554,7 +547,7 @@ test "wherever the cursor was, another day starts with it on the first pad" {
 test "the spare keys do what the listed ones do" {
   keys: (Text, Text) = each(
     ("=", "+"),
-    ("\x1b[3~", "x"),
+    (delete, "x"),
     ("? ", "?\r"),
     ("?\x1b", "?\r"),
     ("nef\x1b", "nef\r"),
@@ -568,11 +561,10 @@ test "the spare keys do what the listed ones do" {
 }
 
 test "wherever the player is, each byte for Backspace does just what b does" (choices: List<u8>) {
-  keys = "1+ enpf?\r"
   var player = Player.new()
   _ = player.press(each("", "  ", "ef"))
   for choice in choices.first_items(12) {
-    _ = player.press("{Char(keys[choice % keys.size])}")
+    _ = player.press(game_keys[choice % game_keys.size])
     after = ["b", "\x7f", "\x08"].map(key => {
       var twin = Player { ..Player.new(), app: player.app }
       _ = twin.press(key)

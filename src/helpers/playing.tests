@@ -3,16 +3,11 @@ import colors { ColorSupport }
 import random
 import extra/term_ui as ui
 import extra/tui { Color, Frame, Pane, Run }
-import ./app { App }
-import ./belt { Place }
-import ./days { week }
-import ./rubbish { Piece }
-import ./view { show }
-
-pub const up = "\x1b[A"
-pub const down = "\x1b[B"
-pub const right = "\x1b[C"
-pub const left = "\x1b[D"
+import ../app { App }
+import ../belt { Place }
+import ../days { week }
+import ../rubbish { Piece }
+import ../view { show }
 
 pub data Player { app: App, session: ui.Session, window: (Int, Int), is_saved: Bool = true }
 
@@ -53,10 +48,6 @@ pub fn bests(app: App) -> List<Int> { List.filled_by(week.size, day => app.best(
 pub fn message(screen: Str) -> Text {
   screen.lines()[21..23].map(row => row.trim()).join(" ").trim()
 }
-
-// Sieve < 5 cm, Crusher ≥ 5 cm, Picker of aluminium, Sieve < 3 cm and Magnet ≥ 5%, over the bins
-// tip, tip, aluminium, glass, steel and plastic.
-pub const sunday_solution = "p4-{right}3-{right}6+{right}5---{right}1{down}1{left}3{left}2"
 
 // Takes the cursor along the floor, and up from there to a pad.
 pub fn Player.go_to(edit self, place: Place) {
@@ -105,10 +96,19 @@ pub fn Player.screen(edit self) -> Screen { Screen.of(@look()) }
 
 // The same, on a terminal that shows each colour as the nearest that it has.
 pub fn Player.screen_in(edit self, palette: ColorSupport) -> Screen {
-  var pane = Pane.new(80, 24, 0)
-  _ = pane.push(@look().runs().map(row => tui.format_runs(row, palette)).join("\r\n"))
-  Screen.of(pane.frame(0))
+  output = @look().runs().map(row => tui.format_runs(row, palette)).join("\r\n")
+  Screen.of(terminal_frame(output))
 }
+
+// What a terminal shows once it's been sent this.
+pub fn terminal_frame(output: [u8]) -> Frame {
+  var pane = Pane.new(80, 24, 0)
+  _ = pane.push(output)
+  pane.frame(0)
+}
+
+// What the game sends as it gives the terminal back.
+pub const leave_screen = "\x1b[?1049l"
 
 fn Screen.of(frame: Frame) -> Screen {
   cells = frame.runs().map(runs => {
