@@ -1,9 +1,58 @@
 // Reads the station off the screen, and checks it against the morning's pieces, part by part. It
 // finds things by their outlines, and uses none of the drawing's or the buyers' arithmetic.
 import colors { ColorSupport }
-import ./helpers/keys { down, sunday_solution }
-import ./helpers/playing { Player, Screen, is_red, letters }
+import extra/term_ui as ui
+import ./helpers/keys { down, right, sunday_solution }
+import ./helpers/playing { Player, Screen, is_red, letters, screen_after }
 import ./rubbish { Part, Piece }
+
+test "the machines show their tests, and the bins the purity that they need" {
+  screen = screen_after("")
+  for text in ["Monday", "A Sieve", "< 5 cm", "B Magnet", "■ ≥ 5%", "needs 90%", "needs 95%"] {
+    expect screen.contains(text)
+  }
+}
+
+test "at the end of the morning, everything is in the bins and the clean ones are paid" {
+  screen = screen_after("e")
+  expect screen.contains("delivered 1,410 g = belts 0 g + bins 1,410 g")
+  expect screen.contains("100% ≥ 90%") and screen.contains("24¢ goal 30¢")
+}
+
+test "a spoiled bin says by how much" {
+  // It has 310 g of paper in 674 g, which is just short of 46%.
+  expect screen_after("ne").contains("45% < 95%")
+}
+
+test "a bin that holds too much to show says so" {
+  screen = screen_after("pp4{right}x{right}x{down}{right}e")
+  expect screen.contains("│…") and screen.contains("more kinds")
+}
+
+test "the cursor can be seen without colour" {
+  var player = Player.new()
+  _ = player.press(right)
+  expect ui.highlighted_text(player.look()).contains("B Magnet")
+  _ = player.press(down)
+  expect ui.highlighted_text(player.look()).contains("■ Steel")
+}
+
+test "whatever is pressed, the weights on the screen add up" (day: u8, choices: List<u8>) {
+  var player = Player.new()
+  _ = player.press("n".repeat(day % 7))
+  for choice in choices.first_items(60) {
+    events = player.session.active_events().filter(event => event is not :key(:char('q'), _))
+    player.session.send_event(events[choice % events.size])
+    ledger = player.look().text().lines()[1].cut_text("delivered").1 else continue
+    [delivered, belts, bins] = ledger.replace(",", "")
+        .words()
+        .filter_map(word => word.to_int()) else {
+      panic("can't read {ledger}")
+    }
+
+    expect delivered == belts + bins
+  }
+}
 
 // Returns the top left corner of the pad that has this one's letter.
 fn find_pad(screen: Screen, pad: Size) -> (Int, Int) {

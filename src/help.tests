@@ -1,4 +1,5 @@
-import ./helpers/playing { screen_after }
+import ./helpers/keys { escape }
+import ./helpers/playing { Player, screen_after }
 import ./machine { Machine }
 
 test "the whole help fits 80 by 24, with every key and the meaning of the picker's label" {
@@ -27,4 +28,19 @@ test "the whole help fits 80 by 24, with every key and the meaning of the picker
   ]
 
   expect Machine.picker(:glass).label() == "◆ ≥ 8 cm"
+}
+
+test "the help hides the game, ignores its keys and goes back to where it was" {
+  expect screen_after("?").contains("S O R T I N G") and screen_after("").contains("q quit")
+  expect screen_after("ef?2ne?") == screen_after("ef")
+}
+
+test "the help holds a running belt, which runs on when it's closed" {
+  var player = Player.new()
+  _ = player.press("\r?")
+  player.wait_beats(4)
+  _ = player.look()
+  expect player.press(each("?", "\r", " ", escape)).contains("step 0 ")
+  player.wait_beats(1)
+  expect player.press("").contains("step 1 ")
 }

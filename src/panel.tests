@@ -1,6 +1,6 @@
 // Reads what's below the station, and checks it against the line and the morning's pieces.
-import ./helpers/keys { down, game_keys, left, right, up }
-import ./helpers/playing { Player, Screen, description, letters }
+import ./helpers/keys { down, game_keys, left, monday_solution, right, up }
+import ./helpers/playing { Player, Screen, description, letters, row_with, screen_after }
 import ./helpers/sorting { fate, finished }
 import ./inquiry
 import ./rubbish { Piece }
@@ -98,6 +98,12 @@ fn list_after(keys: Str) -> List<Text> {
   listed(player.screen())
 }
 
+test "at the first pad, the cartload is listed with what that machine does to each item" {
+  expect row_with(screen_after(""), "bolt") == "↓ 3× ■ bolt 2 cm 40 g"
+  expect row_with(screen_after("x"), "bolt") == "→ 3× ■ bolt 2 cm 40 g"
+  expect row_with(screen_after("nn"), "jam jar").starts_with("✕ 4× ◆+■ jam jar 9%■ 12 cm 220 g")
+}
+
 test "Monday's magnet lists no bolts or grit at any step, until the sieve is taken away" {
   later: Text = each("", " ", "e")
   (tins, bottles) = (
@@ -138,6 +144,16 @@ test "the first pad lists the whole cart, with ties in the order that they leave
   cart = days.week[day].delivery.sorted_by(item => (Int(item.parts[0].material), item.grams()))
   expect list_after("n".repeat(day) + "x")
     == Set.of(cart.map(item => "→ {counted(item, cart)}")).keys()
+}
+
+test "at a bin, its contents are listed" {
+  screen = screen_after("e{down}{right}")
+  expect row_with(screen, "food tin") == "2× ■ food tin 11 cm 60 g" and not screen.contains("bolt")
+  expect screen_after(down).contains("Nothing has landed here.")
+}
+
+test "a stray is marked in its bin's list" {
+  expect row_with(screen_after("e{down}"), "bolt") == "! 3× ■ bolt 2 cm 40 g"
 }
 
 fn check_bin_panel(edit player: Player, bin: Size) {
@@ -256,7 +272,7 @@ test "m doesn't pause a running belt, whose steps turn back a bin's page but not
   _ = player.press(if is_at_pad { "{long_pad_list}ebb\r" } else { "{long_bin_list}bb\r" })
   steps = player.app.morning().steps
   expect player.press("m").contains("m: back to the top")
-  player.session.advance(250ms)
+  player.wait_beats(1)
   screen = player.press("")
   expect screen.contains("step {steps + 1} ") and screen.contains("m: back to the top") == is_at_pad
 }
@@ -282,6 +298,21 @@ test "whatever is pressed, the page only changes by m or with what's listed" (pr
 
     // No day has 19 kinds.
     expect player.app.page == if can_turn { 1 - now.page } else { now.page }
+  }
+}
+
+test "the message gives the brief, then what's about to happen, and then the result" {
+  expect screen_after("").contains("What meets a machine's test drops")
+  expect row_with(screen_after("  "), "Next:") == "Next: A grit ↓ B food tin ↓"
+  expect screen_after("e").contains("24¢ is 6¢ short of the goal.")
+  expect screen_after("{monday_solution}e").contains("Nobody in the village has done better.")
+}
+
+test "every day's brief and cartload fit on the screen" {
+  for index, day in days.week {
+    screen = screen_after("n".repeat(index))
+    expect playing.message(screen) == day.brief
+    expect day.delivery.all(item => screen.contains(item.name))
   }
 }
 

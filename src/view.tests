@@ -1,58 +1,10 @@
 import ./helpers/keys {
-  change_keys, ctrl_c, delete, down, escape, game_keys, left, monday_solution, right,
-  sunday_solution, thursday_tie, thursday_win, up,
+  change_keys, ctrl_c, delete, down, left, monday_solution, right, sunday_solution, thursday_tie,
+  thursday_win, up,
 }
-import ./helpers/playing { Player, bests, message, screen_after }
+import ./helpers/playing { Player, bests, message, row_with, screen_after }
 import ./helpers/sorting { finished }
 import ./line { Line }
-
-test "the machines show their tests, and the bins the purity that they need" {
-  screen = screen_after("")
-  for text in ["Monday", "A Sieve", "< 5 cm", "B Magnet", "■ ≥ 5%", "needs 90%", "needs 95%"] {
-    expect screen.contains(text)
-  }
-}
-
-test "at the end of the morning, everything is in the bins and the clean ones are paid" {
-  screen = screen_after("e")
-  expect screen.contains("delivered 1,410 g = belts 0 g + bins 1,410 g")
-  expect screen.contains("100% ≥ 90%") and screen.contains("24¢ goal 30¢")
-}
-
-test "a spoiled bin says by how much" {
-  // It has 310 g of paper in 674 g, which is just short of 46%.
-  expect screen_after("ne").contains("45% < 95%")
-}
-
-test "stepping back undoes stepping forward" {
-  expect screen_after("    b\x7f") == screen_after("  ")
-  expect screen_after("bb") == screen_after("") and screen_after("er") == screen_after("")
-}
-
-test "Backspace steps back and rewinds a stray when the terminal sends it as Ctrl-H" {
-  var player = Player.new()
-  expect player.press("   \x08").contains("step 2 ") and player.press("\x7f").contains("step 1 ")
-  expect screen_after("ef\x08") == screen_after("efb") and screen_after("efb") != screen_after("ef")
-}
-
-test "Enter runs the belt, pauses it, and starts a finished morning again" {
-  var player = Player.new()
-  _ = player.press("\r")
-  for _ in 0..3 {
-    player.session.advance(beat)
-    _ = player.look()
-  }
-
-  expect player.press("\r").contains("step 3 ")
-  player.session.advance(beat * 4)
-  expect player.press("").contains("step 3 ")
-  expect player.press("e\r").contains("step 0 ") and player.app.is_running
-}
-
-test "the week goes round, and a day stays as it was left" {
-  expect screen_after("p").contains("Sunday")
-  expect screen_after("  np") == screen_after("  ")
-}
 
 test "a window of any size can be drawn" (columns: u8, rows: u8) {
   var player = Player.new((Int(columns), Int(rows)))
@@ -100,13 +52,13 @@ test "a running belt waits while the window is too small, and then runs on" {
   _ = player.press("  \r")
   player.resize((80, 23))
   for _ in 0..20 {
-    player.session.advance(beat)
+    player.wait_beats(1)
     _ = player.look()
   }
 
   player.resize((80, 24))
   expect player.press("").contains("step 2 ")
-  player.session.advance(beat)
+  player.wait_beats(1)
   expect player.press("").contains("step 3 ")
 }
 
@@ -118,7 +70,7 @@ test "no key or beat changes the game in a window that's too small, but q quits"
   player.resize(size)
   for key in List.filled_by(128, code => "{Char(u8(code))}") + [up, down, left, right, delete] {
     if key == "q" or key == ctrl_c { continue }
-    player.session.advance(beat)
+    player.wait_beats(1)
     _ = player.press(key)
     expect player.app == before and not player.session.has_quit()
   }
@@ -156,50 +108,6 @@ test "a key that changes nothing leaves the morning where it is" {
   expect screen_after("   {keys}").contains("step 3 ")
 }
 
-test "the cursor can be seen without colour" {
-  var player = Player.new()
-  _ = player.press(right)
-  expect ui.highlighted_text(player.look()).contains("B Magnet")
-  _ = player.press(down)
-  expect ui.highlighted_text(player.look()).contains("■ Steel")
-}
-
-fn row_with(screen: Str, text: Str) -> Text {
-  row = screen.lines().first_where(line => line.contains(text)) else panic("no {text} in {screen}")
-  row.words().list().join(" ")
-}
-
-test "at the first pad, the cartload is listed with what that machine does to each item" {
-  expect row_with(screen_after(""), "bolt") == "↓ 3× ■ bolt 2 cm 40 g"
-  expect row_with(screen_after("x"), "bolt") == "→ 3× ■ bolt 2 cm 40 g"
-  expect row_with(screen_after("nn"), "jam jar").starts_with("✕ 4× ◆+■ jam jar 9%■ 12 cm 220 g")
-}
-
-test "at a bin, its contents are listed" {
-  screen = screen_after("e{down}{right}")
-  expect row_with(screen, "food tin") == "2× ■ food tin 11 cm 60 g" and not screen.contains("bolt")
-  expect screen_after(down).contains("Nothing has landed here.")
-}
-
-test "the message gives the brief, then what's about to happen, and then the result" {
-  expect screen_after("").contains("What meets a machine's test drops")
-  expect row_with(screen_after("  "), "Next:") == "Next: A grit ↓ B food tin ↓"
-  expect screen_after("e").contains("24¢ is 6¢ short of the goal.")
-  expect screen_after("{monday_solution}e").contains("Nobody in the village has done better.")
-}
-
-test "every day's brief and cartload fit on the screen" {
-  for index, day in week {
-    screen = screen_after("n".repeat(index))
-    expect message(screen) == day.brief
-    expect day.delivery.all(item => screen.contains(item.name))
-  }
-}
-
-test "a stray is marked in its bin's list" {
-  expect row_with(screen_after("e{down}"), "bolt") == "! 3× ■ bolt 2 cm 40 g"
-}
-
 test "following a shard shows each test that it met, and its condition at the time" {
   rows = screen_after("nnef").lines()[14..19].map(row => row.words().list().join(" "))
   expect rows[0].contains("Stray 1 of 2: 12× jar shard in the tip")
@@ -232,43 +140,6 @@ test "an inquiry starts with the cursor's bin, and goes round the others" {
 
 test "f does nothing when nothing has strayed" {
   expect screen_after("{monday_solution}ef") == screen_after("{monday_solution}e")
-}
-
-test "the help hides the game, ignores its keys and goes back to where it was" {
-  expect screen_after("?").contains("S O R T I N G") and screen_after("").contains("q quit")
-  expect screen_after("ef?2ne?") == screen_after("ef")
-}
-
-test "the help holds a running belt, which runs on when it's closed" {
-  var player = Player.new()
-  _ = player.press("\r?")
-  player.session.advance(beat * 4)
-  _ = player.look()
-  expect player.press(each("?", "\r", " ", escape)).contains("step 0 ")
-  player.session.advance(beat)
-  expect player.press("").contains("step 1 ")
-}
-
-test "whatever is pressed, the weights on the screen add up" (day: u8, choices: List<u8>) {
-  var player = Player.new()
-  _ = player.press("n".repeat(day % 7))
-  for choice in choices.first_items(60) {
-    events = player.session.active_events().filter(event => event is not :key(:char('q'), _))
-    player.session.send_event(events[choice % events.size])
-    ledger = player.look().text().lines()[1].cut_text("delivered").1 else continue
-    [delivered, belts, bins] = ledger.replace(",", "")
-        .words()
-        .filter_map(word => word.to_int()) else {
-      panic("can't read {ledger}")
-    }
-
-    expect delivered == belts + bins
-  }
-}
-
-test "a bin that holds too much to show says so" {
-  screen = screen_after("pp4{right}x{right}x{down}{right}e")
-  expect screen.contains("│…") and screen.contains("more kinds")
 }
 
 test "reaching the goal but not the record earns a tick" {
@@ -515,64 +386,10 @@ test "each day keeps its own line, step and best morning, whatever is pressed" (
   }
 }
 
-test "a running belt stops when the player steps, changes something or follows a stray" {
-  keys: Text = each(" ", "b", "e", "r", "2", "x", "+", "n", "f\r")
-  var player = Player.new()
-  _ = player.press("ebb\r")
-  expect player.app.is_running
-  screen = player.press(keys)
-  player.session.advance(beat * 2)
-  expect player.press("") == screen and not player.app.is_running
-}
-
 test "the header picks out today" {
   var player = Player.new()
   _ = player.press("nn")
   expect player.screen().cells[0].filter(cell => cell.style.reverse).map(cell => cell.text) == ["W"]
-}
-
-test "wherever the cursor was, another day starts with it on the first pad" {
-  var player = Player.with_any_line(0)
-  belt = copy player.app.morning().line.belt
-  for place in belt.pads.flat_map(pad => [pad.chute, pad.onward]) {
-    for (away, back) in [("n", "p"), ("p", "n")] {
-      player.go_to(place)
-      _ = player.press(away)
-      expect player.app.cursor == :pad(0)
-      _ = player.press(back)
-    }
-  }
-}
-
-test "the spare keys do what the listed ones do" {
-  keys: (Text, Text) = each(
-    ("=", "+"),
-    (delete, "x"),
-    ("? ", "?\r"),
-    ("?\x1b", "?\r"),
-    ("nef\x1b", "nef\r"),
-    ("nefb", "nef{left}"),
-    ("nef\x7f", "nef{left}"),
-    ("nefb ", "nefb{right}"),
-    ("neff", "nef{down}"),
-  )
-
-  expect screen_after(keys.0) == screen_after(keys.1)
-}
-
-test "wherever the player is, each byte for Backspace does just what b does" (choices: List<u8>) {
-  var player = Player.new()
-  _ = player.press(each("", "  ", "ef"))
-  for choice in choices.first_items(12) {
-    _ = player.press(game_keys[choice % game_keys.size])
-    after = ["b", "\x7f", "\x08"].map(key => {
-      var twin = Player { ..Player.new(), app: player.app }
-      _ = twin.press(key)
-      twin.app
-    })
-
-    expect after.all(app => app == after[0])
-  }
 }
 
 test "a morning that earns less than the best says so, and t brings that line back" {

@@ -23,6 +23,9 @@ pub fn Player.resize(edit self, size: (Int, Int)) {
   @session.resize(size)
 }
 
+// A running belt takes a step at each beat.
+pub fn Player.wait_beats(edit self, beats: Int) { @session.advance(250ms * beats) }
+
 pub fn Player.look(edit self) -> Frame {
   (window, is_saved) = (@window, @is_saved)
   edit app = @app
@@ -43,6 +46,12 @@ pub fn screen_after(keys: Str) -> Text {
 }
 
 pub fn bests(app: App) -> List<Int> { List.filled_by(week.size, day => app.best(day)) }
+
+// The first row that has this text, with one space between its words.
+pub fn row_with(screen: Str, text: Str) -> Text {
+  row = screen.lines().first_where(line => line.contains(text)) else panic("no {text} in {screen}")
+  row.words().list().join(" ")
+}
 
 // The two rows above the keys, as one line.
 pub fn message(screen: Str) -> Text {
