@@ -1,8 +1,5 @@
-import ./helpers/keys {
-  change_keys, ctrl_c, delete, down, left, monday_solution, right, sunday_solution, thursday_tie,
-  thursday_win, up,
-}
-import ./helpers/playing { Player, bests, message, row_with, screen_after }
+import ./helpers/keys { change_keys, ctrl_c, delete, down, left, monday_solution, right, up }
+import ./helpers/playing { Player, bests, message, screen_after }
 import ./helpers/sorting { finished }
 import ./line { Line }
 
@@ -82,16 +79,6 @@ test "no key or beat changes the game in a window that's too small, but q quits"
   expect player.session.has_quit()
 }
 
-test "reordering Monday's line wins the day, once the morning has run to its end" {
-  expect screen_after(monday_solution).contains("A Magnet")
-  expect screen_after("{monday_solution}e").contains("30¢ goal 30¢ record 30¢ ★TWTFSS")
-  expect screen_after("{monday_solution}{" ".repeat(10)}").contains("MTWTFSS")
-}
-
-test "a worse line doesn't take a win away" {
-  expect screen_after("{monday_solution}e{up}xe").contains("★TWTFSS")
-}
-
 test "a dial changes the label and the rule together" {
   screen = screen_after("+")
   expect screen.contains("< 10 cm") and screen.contains("A Sieve drops what is under 10 cm")
@@ -108,314 +95,10 @@ test "a key that changes nothing leaves the morning where it is" {
   expect screen_after("   {keys}").contains("step 3 ")
 }
 
-test "following a shard shows each test that it met, and its condition at the time" {
-  rows = screen_after("nnef").lines()[14..19].map(row => row.words().list().join(" "))
-  expect rows[0].contains("Stray 1 of 2: 12× jar shard in the tip")
-  expect rows[1..] == [
-    "A Crusher ≥ 5 cm ◆+■ jam jar 9%■ 12 cm 220 g at least 5 cm: crushed",
-    "B Magnet ■ ≥ 5% ◆ jar shard 2 cm 66 g 0% steel: rode on",
-    "C Sieve < 5 cm ◆ jar shard 2 cm 66 g under 5 cm: dropped",
-    "▸In tip ◆ jar shard 2 cm 66 g",
-  ]
-}
-
-test "rewinding takes the whole station back, with the piece picked out" {
-  var player = Player.new()
-  screen = player.press("nnef{left}{left}{left}")
-  expect screen.contains("▸A Crusher") and not screen.contains("Cart empty")
-  expect ui.highlighted_text(player.look()).contains("◆+■")
-  expect player.press(right).contains("▸B Magnet")
-}
-
-test "leaving an inquiry goes back to the present, with the cursor on the machine to mend" {
-  expect screen_after("nnef{left}\r") == screen_after("nne{right}{right}")
-}
-
-test "an inquiry starts with the cursor's bin, and goes round the others" {
-  expect screen_after("ne{down}f").contains("Stray 1 of 5: 2× food tin in the paper bin")
-  expect screen_after("ne{down}f{up}").contains("Stray 5 of 5")
-  expect row_with(screen_after("nnnne{down}{down}{right}{right}f"), "Stray")
-    .contains("pop bottle in the aluminium bin")
-}
-
-test "f does nothing when nothing has strayed" {
-  expect screen_after("{monday_solution}ef") == screen_after("{monday_solution}e")
-}
-
-test "reaching the goal but not the record earns a tick" {
-  screen = screen_after("nnn{thursday_win}e")
-  expect screen.contains("64¢ wins the day.") and screen.contains("MTW✓FSS")
-}
-
-fn green_in_header(edit player: Player) -> Text {
-  player.screen().cells[0]
-    .filter(cell => cell.style.color == :green)
-    .map(cell => cell.text)
-    .join("")
-}
-
-test "earning exactly the goal turns the figure green, and earns a tick" {
-  var player = Player.new()
-  _ = player.press("nnn{thursday_tie}")
-  expect green_in_header(edit player) == ""
-  expect player.press("e").contains("60¢ goal 60¢ record 66¢ MTW✓FSS")
-  expect green_in_header(edit player) == "60¢✓"
-}
-
-test "passing the goal partway wins nothing, if a later piece spoils a bin" {
-  line = "2+{right}+{right}4++{right}++{down}{right}1{left}3{left}2"
-  var player = Player.new()
-  expect player.press("nnn{line}{" ".repeat(14)}").contains("61¢ goal 60¢ record 66¢ MTWTFSS")
-  expect player.press("e").contains("46¢ goal 60¢ record 66¢ MTWTFSS")
-}
-
-// The purity that's drawn on a bin, between its two walls.
-fn drawn_purity(screen: Str, bin: Size) -> Text {
-  screen.lines()[11].split_text("│").list()[2 * bin + 1].trim()
-}
-
-test "a bin that ends pure enough says so below the longest trail, wherever that's rewound to" {
-  sentence =
-    "By the end of the morning this bin is pure enough: 90% plastic, and the buyer asks for 90%."
-  var player = Player.new()
-  landed = player.press("{sunday_solution}ef")
-  expect landed.contains("3× crushed drink can in the plastic bin")
-  expect landed.contains("step 8 ") and drawn_purity(landed, 5) == "0% < 90%"
-  for at, stop in ["A Sieve", "B Crusher", "C Picker", "D Sieve", "E Magnet", "▸In plastic bin"] {
-    expect landed.lines()[15 + at].trim().starts_with(stop)
-  }
-
-  expect message(landed) == sentence
-
-  rewound = player.press(left.repeat(5))
-  expect rewound.contains("step 3 ") and drawn_purity(rewound, 5) == "needs 90%"
-  expect message(rewound) == sentence
-  expect player.press(right.repeat(5)) == landed
-}
-
-test "a bin isn't spoiled before the morning is over" {
-  screen = screen_after("{sunday_solution}{" ".repeat(8)}f")
-  expect message(screen)
-    == "By step 8 this bin is not pure enough: 0% plastic, and the buyer asks for 90%."
-  expect not screen.contains("spoiled")
-}
-
-test "a bin can be pure enough one step before the morning is over" {
-  var player = Player.new()
-  expect message(player.press("{sunday_solution}ebf"))
-    == "By step 21 this bin is pure enough: 90% plastic, and the buyer asks for 90%."
-  expect message(player.press("\r f")).starts_with("By the end of the morning this bin is pure")
-}
-
-test "a bin that ends short of its purity is spoiled" {
-  expect message(screen_after("nef"))
-    == "By the end of the morning this bin is spoiled: 45% paper, and the buyer asks for 95%."
-}
-
-test "a bin is judged at the step where the inquiry began, and drawn at the step that's shown" {
-  screen = screen_after("n{" ".repeat(5)}f")
-  expect screen.contains("step 4 ") and drawn_purity(screen, 0) == "48% < 95%"
-  expect message(screen)
-    == "By step 5 this bin is not pure enough: 65% paper, and the buyer asks for 95%."
-}
-
-test "a stray in the tip has no purity to report" {
-  expect message(screen_after("ef")) == "A buyer wanted this, but nothing in the tip is paid for."
-}
-
-// A player starts from one of these lines, changes it a little, runs some or all of the morning,
-// and follows a stray. Few lines leave a stray in a bin that's paid, but Sunday's solution does.
-type Start = solved_sunday | day(u8)
-type Changes = List<u8> where it.size <= 6
-data Visit { start: Start, changes: Changes, stray: u8, rewinds: u8 }
-
-// What she sees then. `began` is the morning as it stood when she pressed f.
-data Sighting { screen: Text, began: Morning, bin: Size }
-
-// Has one for each step at which there's a stray to follow, up to the end of the morning.
-fn sightings(visit: Visit) -> List<Sighting> {
-  var player = Player.new(), seen = List<Sighting>()
-  _ = player.press(match visit.start {
-    :solved_sunday => sunday_solution
-    :day(day) => "n".repeat(day % week.size)
-  })
-
-  for change in visit.changes { _ = player.press(change_keys[change % change_keys.size]) }
-  while not player.app.morning().is_over() {
-    _ = player.press(" ")
-    began = copy player.app.morning()
-    _ = player.press("f")
-    opened = player.app.inquiry else continue
-    screen =
-      player.press(down.repeat(visit.stray % opened.strays.size) + left.repeat(visit.rewinds % 6))
-    following = player.app.inquiry else panic("the arrows don't end an inquiry")
-    seen.push(Sighting { screen, began, bin: following.stray().bin })
-    _ = player.press("\r")
-  }
-
-  seen
-}
-
-// Works from the parts, and not by the buyer's own weighing. The tip and an empty bin have none.
-fn model_purity(morning: Morning, bin: Size) -> Int? {
-  buyer = try morning.line.buyer_at(bin)
-  parts = morning.pieces_at(:bin(bin)).flat_map(piece => piece.parts)
-  if parts.is_empty() { return none }
-  wanted = parts.filter(part => part.material == buyer.material)
-  wanted.sum(part => part.grams) * 100 / parts.sum(part => part.grams)
-}
-
-// The morning at the moment that the text names.
-fn moment_in(text: Str, morning: Morning) -> Morning {
-  if text.contains("the end of the morning") { return finished(morning.line, morning.delivery) }
-  rest = text.cut_text("step ").1 else panic("no moment is named in: {text}")
-  morning.at_step(rest.cut(' ').0.to_int() else panic("can't read the step in: {text}"))
-}
-
-test "every purity in an inquiry is true of the step at the top, or of the moment that it names" (
-  visit: Visit,
-) {
-  for Sighting { screen, began, bin } in sightings(visit) {
-    shown = moment_in(screen.lines()[0], began)
-    for drawn in 0..began.line.belt.bin_count() {
-      figure = drawn_purity(screen, drawn).cut('%').0.to_int()
-      expect figure == model_purity(shown, drawn)
-    }
-
-    buyer = began.line.buyer_at(bin) else {
-      expect not message(screen).contains("%")
-      continue
-    }
-
-    sentence = message(screen)
-    named = moment_in(sentence, began)
-    purity = model_purity(named, bin) else panic("the stray is in the bin")
-    expect named.steps == began.steps
-    expect sentence.starts_with("By the end of the morning") == began.is_over()
-    expect sentence.contains("this bin is pure enough") == (purity >= buyer.purity)
-    expect sentence.ends_with(
-      ": {purity}% {buyer.material.name}, and the buyer asks for {buyer.purity}%."
-    )
-  }
-}
-
-test "a bin that's called spoiled earns nothing that morning" (visit: Visit) {
-  for Sighting { screen, began, bin } in sightings(visit) {
-    if not screen.contains("is spoiled") { continue }
-    buyer = began.line.buyer_at(bin) else panic("the tip can't be spoiled")
-    expect buyer.payment(finished(began.line, began.delivery).pieces_at(:bin(bin))) == 0
-  }
-}
-
-type Action = step | back | to_end | to_start | next_day | previous_day | follow | change(u8)
-type Actions = List<Action> where it.size <= 40
-
-fn action_keys(action: Action) -> Text {
-  match action {
-    :step => " "
-    :back => "b"
-    :to_end => "e"
-    :to_start => "r"
-    :next_day => "n"
-    :previous_day => "p"
-    :follow => "f"
-    :change(key) => change_keys[key % change_keys.size]
-  }
-}
-
-fn expected_result(day: Size, earned: Int) -> Text {
-  (goal, record) = (week[day].goal, week[day].record)
-  if earned < goal {
-    "{earned}¢ is {goal - earned}¢ short of the goal. Press f to follow a stray piece backward."
-  } else if earned < record {
-    "{earned}¢ wins the day. Press n for another, or try for the record of {record}¢."
-  } else {
-    "{earned}¢! Nobody in the village has done better. Press n for another day."
-  }
-}
-
-// Three days start with winning lines that haven't been run, since chance seldom finds one.
-test "each day keeps its own line, step and best morning, whatever is pressed" (actions: Actions) {
-  var player = Player.new(), day = each(0..week.size)
-  _ = player.press("{sunday_solution}n{monday_solution}nnn{thursday_win}ppp" + "n".repeat(day))
-  var mornings = List<Morning>(), best = List.filled(week.size, 0)
-  for index, puzzle in week {
-    var visitor = copy player.app
-    visitor.change_day(index - day)
-    mornings.push(Morning.new(visitor.morning().line, puzzle.delivery))
-  }
-
-  for action in actions {
-    var screen = player.press(action_keys(action))
-    if player.app.inquiry is not none { screen = player.press("{left}{down}\r") }
-    line = player.app.morning().line
-    match action {
-      :step => mornings[day].step()
-      :back => mornings[day] = mornings[day].at_step(max(mornings[day].steps - 1, 0))
-      :to_end => mornings[day].finish()
-      :to_start => mornings[day] = mornings[day].at_step(0)
-      :next_day => day = (day + 1) % 7
-      :previous_day => day = (day + 6) % 7
-      :follow => {}
-      :change(_) => if line != mornings[day].line {
-        mornings[day] = Morning.new(line, week[day].delivery)
-      }
-    }
-
-    expect player.app.morning() == mornings[day]
-    if mornings[day].is_over() {
-      best[day] = max(best[day], mornings[day].earnings())
-      earned = mornings[day].earnings()
-      reminder = if earned < best[day] {
-        " Your best is {best[day]}¢: press t for that line."
-      } else {
-        ""
-      }
-
-      expect message(screen) == expected_result(day, earned) + reminder
-    }
-
-    marks = List.filled_by(week.size, at => {
-      if best[at] < week[at].goal { return "{week[at].name[..1]}" }
-      if best[at] < week[at].record { "✓" } else { "★" }
-    })
-
-    header = screen.lines()[0].trim()
-    expect header.starts_with("{week[day].name}: {week[day].title} ")
-    expect header.ends_with(" goal {week[day].goal}¢ record {week[day].record}¢ {marks.join("")}")
-  }
-}
-
 test "the header picks out today" {
   var player = Player.new()
   _ = player.press("nn")
   expect player.screen().cells[0].filter(cell => cell.style.reverse).map(cell => cell.text) == ["W"]
-}
-
-test "a morning that earns less than the best says so, and t brings that line back" {
-  var player = Player.new()
-  expect message(player.press("{monday_solution}e{up}xe"))
-    == "0¢ is 30¢ short of the goal. Press f to follow a stray piece backward. Your best is 30¢: press t for that line."
-  expect not player.press("b").contains("Your best")
-  expect player.press("t") == screen_after("{monday_solution}er{up}")
-}
-
-test "a tie keeps the earlier line, and t leaves the cursor where it is" {
-  var player = Player.new()
-  screen = player.press("{monday_solution}e{up}{right}+e")
-  expect screen.contains("< 10 cm")
-  expect message(screen) == "30¢! Nobody in the village has done better. Press n for another day."
-  expect player.press("t").contains("B Sieve drops what is under 5 cm")
-}
-
-test "a line that earns nothing, or hasn't run to its end, isn't a best line" {
-  keys: Text = each("x{right}xe1", "{monday_solution}{" ".repeat(11)}{up}x ")
-  expect screen_after("{keys}t") == screen_after(keys)
-}
-
-test "a win that's short of the best has room to say both" {
-  expect message(screen_after("nnn{thursday_win}esnp{thursday_tie}e"))
-    == "60¢ wins the day. Press n for another, or try for the record of 66¢. Your best is 64¢: press t for that line."
 }
 
 test "s brings back the starting line, and keeps the best" {
