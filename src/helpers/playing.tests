@@ -6,6 +6,7 @@ import extra/tui { Color, Frame, Pane, Run }
 import ../app { App }
 import ../belt { Place }
 import ../days { week }
+import ../line { Line }
 import ../rubbish { Piece }
 import ../view { show }
 
@@ -44,6 +45,8 @@ pub fn screen_after(keys: Str) -> Text {
   var player = Player.new()
   player.press(keys)
 }
+
+pub fn Player.line(self) -> read Line { @app.morning().line }
 
 pub fn bests(app: App) -> List<Int> { List.filled_by(week.size, day => app.best(day)) }
 
