@@ -1,89 +1,48 @@
 // These tests run whole games as processes, on a simulated machine whose disk outlasts them.
 import sim
 import server/scenarios {
-  HostProcess, becomes_true, main_host, read_file, read_file_bytes, set_disk_fault, start_command,
-  wait, write_file,
+  becomes_true, main_host, read_file, read_file_bytes, set_disk_fault, start_command, wait,
+  write_file,
 }
-import ./helpers/keys { ctrl_c, monday_solution, right, sunday_solution }
-import ./helpers/playing { Player, leave_screen, screen_after, terminal_frame }
+import ./helpers/games {
+  Ending, Game, OrderlyEnding, changed_by_another, expect_a_star_on_restart, on_a_machine,
+  orderly_endings, point, remove, restore_d_from_a_copy, save_after, starred_save, usual_file,
+}
+import ./helpers/keys { monday_solution, right, sunday_solution }
+import ./helpers/playing { Player, screen_after }
 import ./main
 
-const usual_file = "/home/ann/.local/state/sorting-belt/save"
-
-fn on_a_machine(scene: fn()) {
-  scenarios.run(main.main, autostart: false, settings: ["HOME=/home/ann"], scene)
-}
-
-fn start_game(arguments: Str = "") -> HostProcess {
-  game = start_command(arguments, has_terminal: true)
-  wait(1s)
-  game
-}
-
-// Types the keys, and returns what the terminal shows a second later.
-fn play(game: HostProcess, keys: Str) -> Text {
-  game.type_text(keys)
-  wait(1s)
-  terminal_frame(game.terminal_output()).text()
-}
-
-fn quit(game: HostProcess) {
-  game.type_text("q")
-  expect game.wait_for_exit(1s) == 0
-}
-
-// Starts with no saved file, and leaves the help.
-fn new_game() -> HostProcess {
-  game = start_game()
-  _ = play(game, "\r")
-  game
-}
-
-fn restart(game: HostProcess) -> HostProcess {
-  quit(game)
-  start_game()
-}
-
-fn save_after(keys: Str) -> Text {
-  var player = Player.new()
-  _ = player.press(keys)
-  progress.encode(player.app.progress())
-}
-
-// A save with Monday's ★.
-fn starred_save() -> Text { save_after("{monday_solution}e") }
-
 // The message is all that reaches the terminal, so the game never took the screen.
-fn expect_refusal(arguments: Str, file: Str, reason: Str) {
-  game = start_game(arguments)
-  expect game.exit_code() == 1
-  expect game.terminal_output().trim()
+fn expect_refusal(file: Str, reason: Str) {
+  game = Game.start(file)
+  expect game.process.exit_code() == 1
+  expect game.process.terminal_output().trim()
     == "sorting-belt: {file}: {reason}. To use another file, pass --save FILE."
 }
 
 test "a saved game is found by --save, then under XDG_STATE_HOME, and then at home" with scenarios {
-  (variable, arguments, day): (Text, Text, Text) = each(
-    ("XDG_STATE_HOME=/state", "--save mine", "Thursday"),
-    ("XDG_STATE_HOME=/state", "", "Wednesday"),
-    ("XDG_STATE_HOME=", "", "Tuesday"),
-    ("OTHER=1", "", "Tuesday"),
+  (variable, file, day): (Text, Text, Text) = each(
+    ("XDG_STATE_HOME=/state", "mine", "Thursday"),
+    ("XDG_STATE_HOME=/state", usual_file, "Wednesday"),
+    ("XDG_STATE_HOME=", usual_file, "Tuesday"),
+    ("OTHER=1", usual_file, "Tuesday"),
   )
 
   scenarios.run(main.main, autostart: false, settings: ["HOME=/home/ann", variable], () => {
     write_file(usual_file, save_after("n"))
     write_file("/state/sorting-belt/save", save_after("nn"))
     write_file("mine", save_after("nnn"))
-    expect play(start_game(arguments), "").starts_with(" {day}: ")
+    expect Game.start(file).screen().starts_with(" {day}: ")
   })
 }
 
 test "a game in which nothing was changed leaves no save, so the next is new too" with scenarios {
   on_a_machine(() => {
     for _ in 0..2 {
-      game = start_game()
-      expect play(game, "").contains("Press Enter to play")
-      _ = play(game, "\r  {right}")
-      quit(game)
+      game = Game.start(usual_file)
+      expect game.screen().contains("Press Enter to play")
+      _ = game.press("\r  {right}")
+      game.end(:q)
       expect read_file(usual_file) is none
     }
   })
@@ -93,14 +52,14 @@ test "--help and a wrong command line make no save, lock or folder" with scenari
   (arguments, status, words): (Text, Int, Text) = each(
     ("--help", 0, "--save FILE"),
     ("--bogus", 2, "unknown option --bogus"),
-    ("--save", 2, "--save"),
+    ("--save", 2, "--save needs a value"),
     ("extra", 2, "it doesn't take any operands"),
   )
 
   on_a_machine(() => {
     before = names_on_disk()
-    game = start_game(arguments)
-    expect game.exit_code() == status and game.terminal_output().contains(words)
+    command = start_command(arguments, has_terminal: true)
+    expect command.wait_for_exit(1s) == status and command.terminal_output().contains(words)
     expect names_on_disk() == before
   })
 }
@@ -111,27 +70,27 @@ fn names_on_disk() -> List<Text> {
 
 test "a save keeps its mode" with scenarios {
   on_a_machine(() => {
-    quit(game_in_d("++"))
+    Game.after("++").end(:q)
     main_host().run_function(() => file_details.chmod("d/save", 0o640))
-    quit(game_in_d("+"))
+    Game.after("+").end(:q)
     expect main_host().run_function(() => file_details.metadata("d/save", true)?.mode) == 0o640
-    expect play(start_game(in_d), "").contains("< 25 cm")
+    expect Game.start().screen().contains("< 25 cm")
   })
 }
 
 test "a save with an editor's byte-order mark and newline opens, and stays until a change"
     with scenarios {
   on_a_machine(() => {
-    quit(game_in_d("+++"))
+    Game.after("+++").end(:q)
     edited = "\u{feff}{read_file("d/save") else panic("it didn't save")}\n"
     write_file("d/save", edited)
 
-    game = start_game(in_d)
-    expect play(game, "").contains("< 25 cm")
-    quit(game)
+    game = Game.start()
+    expect game.screen().contains("< 25 cm")
+    game.end(:q)
     expect read_file_bytes("d/save") == edited.bytes
 
-    screen = play(start_game(in_d), "+")
+    screen = Game.start().press("+")
     expect screen.contains("< 3 cm") and not screen.contains("Not saved")
   })
 }
@@ -151,7 +110,7 @@ test "a bad file is refused, and left as it was" with scenarios {
 
   on_a_machine(() => {
     write_file(usual_file, contents)
-    expect_refusal("", usual_file, reason)
+    expect_refusal(usual_file, reason)
     expect read_file(usual_file) == contents
   })
 }
@@ -159,10 +118,10 @@ test "a bad file is refused, and left as it was" with scenarios {
 test "a folder, a device and a file that can't be read are refused" with scenarios {
   on_a_machine(() => {
     write_file("games/mine", save_after(""))
-    expect_refusal("--save games", "games", "it isn't a saved game")
-    expect_refusal("--save /dev/null", "/dev/null", "it isn't a saved game")
+    expect_refusal("games", "it isn't a saved game")
+    expect_refusal("/dev/null", "it isn't a saved game")
     main_host().run_function(() => file_details.chmod("games/mine", 0o200))
-    expect_refusal("--save games/mine", "games/mine", "can't read it: access is denied")
+    expect_refusal("games/mine", "can't read it: access is denied")
   })
 }
 
@@ -171,106 +130,100 @@ test "the game refuses to start where it can't save" with scenarios {
   on_a_machine(() => {
     if contents is some(text) { write_file("mine", text) }
     main_host().edit_disk(disk => disk.free_bytes = 0)
-    expect_refusal("--save mine", "mine", "can't save there: mine: the disk is full")
+    expect_refusal("mine", "can't save there: mine: the disk is full")
     expect read_file("mine") == contents
   })
 }
 
 test "a file that's in use is refused by any name, until that game has ended" with scenarios {
-  is_killed = each(true, false)
+  ending: Ending = each(:kill, :q)
   on_a_machine(() => {
     main_host().run_function(() => file_details.make_symlink("games/mine", "link"))
-    first = start_game("--save games/mine")
-    expect_refusal("--save games/mine", "games/mine", "another game is using it")
-    expect_refusal("--save link", "link", "another game is using it")
-    quit(start_game("--save games/yours"))
-    expect play(first, "\r+") == screen_after("+") and read_file("games/mine") == save_after("+")
+    first = Game.start("games/mine")
+    expect_refusal("games/mine", "another game is using it")
+    expect_refusal("link", "another game is using it")
+    Game.start("games/yours").end(:q)
+    expect first.press("\r+") == screen_after("+") and read_file("games/mine") == save_after("+")
 
-    if is_killed { first.signal(:kill) } else { quit(first) }
-    expect play(start_game("--save link"), "+") == screen_after("++")
+    first.end(ending)
+    expect Game.start("link").press("+") == screen_after("++")
     expect read_file("games/mine") == save_after("++")
   })
 }
 
 test "of several games that start at once, just one gets the file" with scenarios {
   on_a_machine(() => {
-    games = List.filled_by(3, _ => start_command("", has_terminal: true))
+    games = List.filled_by(3, _ => Game.launch(usual_file))
     wait(1s)
-    expect games.count(game => game.exit_code() is none) == 1
-    expect games.count(game => game.terminal_output().contains("another game is using it")) == 2
+    expect games.count(game => game.process.exit_code() is none) == 1
+    expect games.count(game => game.process.terminal_output().contains("another game is using it"))
+      == 2
   })
 }
 
 test "a line is kept, but not its step, and a morning that didn't end wins nothing" with scenarios {
   on_a_machine(() => {
-    first = new_game()
-    expect play(first, "{monday_solution}{" ".repeat(11)}").contains("step 11 ")
-    game = restart(first)
-    expect play(game, "") == screen_after("{monday_solution}np")
-    expect play(game, "s") == screen_after("") and play(game, "t") == screen_after("")
-    expect play(game, "ue").contains("★TWTFSS")
+    first = Game.after("")
+    expect first.press("{monday_solution}{" ".repeat(11)}").contains("step 11 ")
+    game = first.restart()
+    expect game.screen() == screen_after("{monday_solution}np")
+    expect game.press("s") == screen_after("") and game.press("t") == screen_after("")
+    expect game.press("ue").contains("★TWTFSS")
   })
 }
 
 test "the day, the lines and the wins outlast the game, however it ends" with scenarios {
-  ending = each(0..5)
+  ending = each(Ending.all)
   on_a_machine(() => {
-    first = new_game()
-    expect play(first, "{sunday_solution}e").contains("131¢ goal")
-    last_screen = play(first, "snn+")
-    match ending {
-      0 => quit(first)
-      1 => first.type_text(ctrl_c)
-      2 => first.signal(:kill)
-      3 => first.signal(:hup)
-      else => scenarios.power_loss()
-    }
+    first = Game.after("", usual_file)
+    expect first.press("{sunday_solution}e").contains("131¢ goal")
+    last_screen = first.press("snn+")
+    first.end(ending)
 
     wait(1s)
-    game = start_game()
-    expect play(game, "") == last_screen and play(game, "u") == last_screen
+    game = Game.start(usual_file)
+    expect game.screen() == last_screen and game.press("u") == last_screen
     for text in ["Tuesday", "< 10 g", "MTWTFS★"] { expect last_screen.contains(text) }
-    expect play(game, "pp").contains("A Magnet") and play(game, "te").contains("131¢ goal")
+    expect game.press("pp").contains("A Magnet") and game.press("te").contains("131¢ goal")
   })
 }
 
 test "the line that y sets out is saved" with scenarios {
   on_a_machine(() => {
-    first = new_game()
-    expect play(first, "y") == screen_after("y")
-    game = restart(first)
-    expect play(game, "") == screen_after("y") and play(game, "e").contains(" 12¢ goal")
+    first = Game.after("")
+    expect first.press("y") == screen_after("y")
+    game = first.restart()
+    expect game.screen() == screen_after("y") and game.press("e").contains(" 12¢ goal")
   })
 }
 
 test "a win by a running belt is saved with no key" with scenarios {
   on_a_machine(() => {
-    first = new_game()
-    _ = play(first, "{monday_solution}\r")
+    first = Game.after("")
+    _ = first.press("{monday_solution}\r")
     wait(5s)
-    first.signal(:kill)
-    expect play(start_game(), "").contains("★TWTFSS")
+    first.end(:kill)
+    expect Game.start().screen().contains("★TWTFSS")
   })
 }
 
 test "the dial of a machine that's off the belt is kept" with scenarios {
   on_a_machine(() => {
-    first = new_game()
-    _ = play(first, "+x")
-    game = restart(first)
-    expect play(game, "").contains("Pad A is empty")
-    expect play(game, "1").contains("A Sieve drops what is under 10 cm")
-    expect play(game, "nxpu").contains("Pad A is empty")
-      and play(game, "n").contains("Pad A is empty")
+    first = Game.after("")
+    _ = first.press("+x")
+    game = first.restart()
+    expect game.screen().contains("Pad A is empty")
+    expect game.press("1").contains("A Sieve drops what is under 10 cm")
+    expect game.press("nxpu").contains("Pad A is empty")
+      and game.press("n").contains("Pad A is empty")
   })
 }
 
 // The sieve is saved at 10 cm, and is then turned to 15 cm on a full disk.
-fn game_that_cannot_save() -> HostProcess {
-  game = new_game()
-  expect not play(game, "+").contains("Not saved")
+fn game_that_cannot_save(file: Str = "d/save") -> Game {
+  game = Game.after("+", file)
   set_disk_fault(:full)
-  screen = play(game, "+")
+  screen = game.press("+")
   expect screen.contains("< 15 cm") and screen.contains("Not saved")
   game
 }
@@ -279,48 +232,41 @@ test "play goes on after a save fails, and the next that works clears the warnin
   (key, turns): (Text, Text) = each(("+", "+++"), ("u", "+"))
   on_a_machine(() => {
     game = game_that_cannot_save()
-    expect play(game, " ").contains("Not saved")
+    expect game.press(" ").contains("Not saved")
     set_disk_fault(:ok)
-    expect play(game, key) == screen_after(turns)
-    expect play(restart(game), "") == screen_after(turns)
+    expect game.press(key) == screen_after(turns)
+    expect game.restart().screen() == screen_after(turns)
   })
 }
 
 test "q, Ctrl-C and a signal try once more to save" with scenarios {
-  key: Text? = each("q", ctrl_c, none)
+  ending = each(orderly_endings)
   on_a_machine(() => {
     game = game_that_cannot_save()
     set_disk_fault(:ok)
-    if key is some(typed) { game.type_text(typed) } else { game.signal(:term) }
-    expect game.wait_for_exit(1s) == if key == "q" { 0 } else if key is none { 143 } else { 130 }
-    expect play(start_game(), "") == screen_after("++")
+    game.end(ending)
+    expect Game.start().screen() == screen_after("++")
   })
 }
 
 test "if the last try fails too, the game says why once the terminal is back" with scenarios {
-  (key, status): (Text, Int) = each(("q", 1), (ctrl_c, 130))
+  (ending, file): (Ending, Text) = (each(orderly_endings), each("d/save", usual_file))
   on_a_machine(() => {
-    game = game_that_cannot_save()
-    game.type_text(key)
-    expect game.wait_for_exit(1s) == status
-    expect game.terminal_output().cut_text(leave_screen).1 is some(afterward)
-      and afterward.contains("{usual_file}: couldn't save your latest changes: the disk is full")
-
+    game_that_cannot_save(file).end(ending, "the disk is full")
     set_disk_fault(:ok)
-    expect play(start_game(), "") == screen_after("+")
+    expect Game.start(file).screen() == screen_after("+")
   })
 }
 
 test "whatever fails, at most the change under way is lost, and not in silence" with scenarios {
   on_a_machine(() => {
-    game = new_game()
-    _ = play(game, "+")
+    game = Game.after("+", usual_file)
     var shown = ""
-    simulate(() => shown = play(game, "+"))
-    game.signal(:kill)
-    scenarios.power_loss()
+    simulate(() => shown = game.press("+"))
+    game.end(:kill)
+    game.end(:power_loss)
 
-    again = play(start_game(), "")
+    again = Game.start(usual_file).screen()
     expect again == screen_after("++")
       or (again == screen_after("+") and shown != screen_after("++"))
   })
@@ -329,126 +275,70 @@ test "whatever fails, at most the change under way is lost, and not in silence" 
 test "whatever fails as a game starts, its save is left as it was" with scenarios {
   saved = starred_save()
   on_a_machine(() => {
-    quit(new_game())
+    Game.after("", usual_file).end(:q)
     write_file(usual_file, saved)
-    simulate(() => start_game().signal(:kill))
+    simulate(() => Game.start(usual_file).end(:kill))
     expect read_file(usual_file) == saved
-    expect play(start_game(), "").contains("★TWTFSS")
+    expect Game.start(usual_file).screen().contains("★TWTFSS")
   })
 }
 
-// The games below keep their save in the folder d, where other things happen to it.
-const in_d = "--save d/save"
-const changed = "something else changed it"
-
-// Leaves the help if it shows, and types the keys.
-fn game_in_d(keys: Str) -> HostProcess {
-  game = start_game(in_d)
-  if play(game, "").contains("Press Enter to play") { _ = play(game, "\r") }
-  expect not play(game, keys).contains("Not saved")
-  game
-}
-
-fn expect_a_star_on_restart() { expect play(start_game(in_d), "").contains("★TWTFSS") }
-
-// What the game printed once the terminal was back.
-fn parting_words(game: HostProcess) -> Text {
-  afterward = game.terminal_output().cut_text(leave_screen).1 else panic("it kept the screen")
-  afterward.cut_text("sorting-belt: ").1?.trim() else ""
-}
-
-// Ctrl-C and the signals keep their own status, whether or not the game is saved.
-table Exit  | status: Int | unsaved_status: Int {
-  q         | 0           | 1
-  ctrl_c    | 130         | 130
-  terminate | 143         | 143
-  hang_up   | 129         | 129
-}
-
-// `reason` is why the game has to say that it couldn't save, or none if it has to say nothing.
-fn leave(game: HostProcess, exit: Exit, reason: Text?) {
-  match exit {
-    :q => game.type_text("q")
-    :ctrl_c => game.type_text(ctrl_c)
-    :terminate => game.signal(:term)
-    :hang_up => game.signal(:hup)
-  }
-
-  expect game.wait_for_exit(1s) == if reason is none { exit.status } else { exit.unsaved_status }
-  expect parting_words(game)
-    == if reason is some(why) { "d/save: couldn't save your latest changes: {why}" } else { "" }
-}
-
-fn remove(path: Path) { main_host().run_function(() => io.remove_tree(path)) }
-
-fn point(link: Path, target: Path) {
-  main_host().run_function(() => {
-    io.remove(link)
-    file_details.make_symlink(target, link)
-  })
-}
-
-fn restore_d_from_a_copy() {
-  save = read_file("d/save")
-  remove("d")
-  write_file("d/save.lock", "")
-  if save is some(text) { write_file("d/save", text) }
-}
+type LockLoss = folder_removed | lock_removed | folder_restored
 
 test "a game that has lost its lock doesn't wipe out a second game's win" with scenarios {
-  loss = each(0..3)
+  loss = each(LockLoss.all)
   on_a_machine(() => {
-    first = game_in_d("+")
+    first = Game.after("+")
     match loss {
-      0 => {
+      :folder_removed => {
         remove("d")
-        expect play(first, "+").contains("Not saved")
+        expect first.press("+").contains("Not saved")
       }
-      1 => remove("d/save.lock")
-      else => restore_d_from_a_copy()
+      :lock_removed => remove("d/save.lock")
+      :folder_restored => restore_d_from_a_copy()
     }
 
-    quit(game_in_d("s{monday_solution}e"))
-    expect play(first, "+").contains("Not saved")
-    leave(first, :q, changed)
+    Game.after("s{monday_solution}e").end(:q)
+    expect first.press("+").contains("Not saved")
+    first.end(:q, changed_by_another)
     expect_a_star_on_restart()
   })
 }
 
 test "a save that's copied in is left alone, until the game's own is put back" with scenarios {
   on_a_machine(() => {
-    game = game_in_d("+")
+    game = Game.after("+")
     kept = read_file("d/save") else panic("it didn't save")
     write_file("d/save", starred_save())
-    expect play(game, "+").contains("Not saved") and read_file("d/save") == starred_save()
+    expect game.press("+").contains("Not saved") and read_file("d/save") == starred_save()
 
     write_file("d/save", kept)
-    expect play(game, "+") == screen_after("+++")
-    quit(game)
-    expect play(start_game(in_d), "").contains("< 25 cm")
+    expect game.press("+") == screen_after("+++")
+    game.end(:q)
+    expect Game.start().screen().contains("< 25 cm")
   })
 }
 
 test "a save that's copied in is no obstacle if it's just what's being saved" with scenarios {
   on_a_machine(() => {
-    game = start_game("--save a/b/save")
-    _ = play(game, "\r+")
+    game = Game.start("a/b/save")
+    _ = game.press("\r+")
     expect read_file("a/b/save") == save_after("+")
     write_file("a/b/save", save_after("++"))
-    expect not play(game, "+").contains("Not saved")
-    quit(game)
-    expect play(start_game("--save a/b/save"), "").contains("< 15 cm")
+    expect not game.press("+").contains("Not saved")
+    game.end(:q)
+    expect Game.start("a/b/save").screen().contains("< 15 cm")
   })
 }
 
 test "once a save that was copied in is moved away, q saves the open game" with scenarios {
   on_a_machine(() => {
-    game = game_in_d("+")
+    game = Game.after("+")
     write_file("d/save", starred_save())
-    expect play(game, "+").contains("Not saved")
+    expect game.press("+").contains("Not saved")
     main_host().run_function(() => io.rename("d/save", "d/other"))
-    quit(game)
-    expect play(start_game(in_d), "").contains("< 15 cm")
+    game.end(:q)
+    expect Game.start().screen().contains("< 15 cm")
   })
 }
 
@@ -458,11 +348,11 @@ test "a link that's pointed at another save doesn't lead the game to overwrite i
     main_host().run_function(() => io.make_folders(if is_folder { "one" } else { "d" }))
     write_file("two/save", starred_save())
     if is_folder { point("d", "one") } else { point("d/save", "../mine") }
-    game = game_in_d("+")
+    game = Game.after("+")
 
     if is_folder { point("d", "two") } else { point("d/save", "../two/save") }
-    expect play(game, "+").contains("Not saved")
-    leave(game, :q, changed)
+    expect game.press("+").contains("Not saved")
+    game.end(:q, changed_by_another)
     expect read_file("two/save") == starred_save()
   })
 }
@@ -470,13 +360,13 @@ test "a link that's pointed at another save doesn't lead the game to overwrite i
 test "a save that's copied in before a new game's first change is left alone" with scenarios {
   is_changed = each(true, false)
   on_a_machine(() => {
-    game = game_in_d("")
+    game = Game.after("")
     write_file("d/save", starred_save())
     if is_changed {
-      expect play(game, "+").contains("Not saved")
-      leave(game, :q, changed)
+      expect game.press("+").contains("Not saved")
+      game.end(:q, changed_by_another)
     } else {
-      quit(game)
+      game.end(:q)
     }
 
     expect_a_star_on_restart()
@@ -484,22 +374,22 @@ test "a save that's copied in before a new game's first change is left alone" wi
 }
 
 test "a save that was removed is written again as the game ends" with scenarios {
-  (exit, is_resumed) = (each(Exit.all), each(false, true))
+  (ending, is_resumed) = (each(orderly_endings), each(false, true))
   on_a_machine(() => {
     if is_resumed { write_file("d/save", starred_save()) }
-    game = game_in_d(if is_resumed { "" } else { "{monday_solution}e" })
+    game = Game.after(if is_resumed { "" } else { "{monday_solution}e" })
     remove("d/save")
-    leave(game, exit, none)
+    game.end(ending)
     expect_a_star_on_restart()
   })
 }
 
 test "a game that ends with its folder gone, or another save in place, says so" with scenarios {
-  (exit, other): (Exit, Text?) = (each(Exit.all), each(none, save_after("n")))
+  (ending, other): (Ending, Text?) = (each(orderly_endings), each(none, save_after("n")))
   on_a_machine(() => {
-    game = game_in_d("{monday_solution}e")
+    game = Game.after("{monday_solution}e")
     if other is some(text) { write_file("d/save", text) } else { remove("d") }
-    leave(game, exit, if other is none { "no such file or folder" } else { changed })
+    game.end(ending, if other is none { "no such file or folder" } else { changed_by_another })
     expect read_file("d/save") == other
   })
 }
@@ -508,9 +398,9 @@ test "a game that's already in its file ends without writing, even on a full dis
   reformatted = starred_save().replace(",", ",\r\n")
   on_a_machine(() => {
     write_file("d/save", reformatted)
-    game = game_in_d("")
+    game = Game.after("")
     set_disk_fault(:full, optional: true)
-    leave(game, :q, none)
+    game.end(:q)
     expect read_file("d/save") == reformatted
   })
 }
@@ -552,20 +442,20 @@ fn read_save() -> Text? {
 fn has_folder() -> Bool { main_host().run_function(() => io.exists("d")) }
 
 // An open game, beside the same game with no disk. `own` is what it last read or wrote.
-type Watched { game: HostProcess, player: Player, own: Text?, is_changed: Bool = false }
+type Watched { game: Game, player: Player, own: Text?, is_changed: Bool = false }
 
 // Returns none if the game is refused.
 fn Watched.start() -> Watched? {
   found = read_save()
-  game = start_game(in_d)
+  game = Game.start()
   expect read_save() == found
-  if game.exit_code() is not none { return none }
+  if game.process.exit_code() is not none { return none }
 
   var player = Player.new()
   if found is some(text) {
     player.app = App.resume(progress.decode(text))
   } else {
-    _ = play(game, "\r")
+    _ = game.press("\r")
   }
 
   Watched { game, player, own: found }
@@ -585,17 +475,17 @@ fn Watched.change(edit self, key: Str) {
   @player.is_saved = @may_save_over(found)
   if @player.is_saved { @own = @latest() }
 
-  expect play(@game, key) == @player.look().text()
+  expect @game.press(key) == @player.look().text()
   expect read_save() == if @player.is_saved { @own } else { found }
 }
 
 // The next start finds all that this game had, unless it says otherwise or had nothing.
-fn Watched.leave(self, exit: Exit) {
+fn Watched.end(self, ending: OrderlyEnding) {
   found = read_save()
   has_progress = @is_changed or @own is not none
   is_saved = has_progress and @may_save_over(found)
-  reason: Text = if has_folder() { changed } else { "no such file or folder" }
-  leave(@game, exit, if has_progress and not is_saved { reason } else { none })
+  reason: Text = if has_folder() { changed_by_another } else { "no such file or folder" }
+  @game.end(ending, if has_progress and not is_saved { reason } else { none })
   expect read_save() == if is_saved { @latest() } else { found }
 }
 
@@ -605,7 +495,7 @@ type Step =
   | open(Seat)
   | turn_dial(Seat)
   | turn_day(Seat)
-  | leave(Seat, Exit)
+  | end(Seat, OrderlyEnding)
   | kill(Seat)
   | meddle(Meddling)
 
@@ -616,13 +506,13 @@ fn watch(steps: [Step]) {
   on_a_machine(() => {
     var seats: List<Watched?> = [Watched.start(), none]
     var copies: List<Text> = [starred_save(), "", "junk"]
-    for step in steps + [Step.leave(0, :q), Step.leave(1, :q)] {
+    for step in steps + [Step.end(0, :q), Step.end(1, :q)] {
       match step {
         :open(seat) => if seats[seat] is none { seats[seat] = Watched.start() }
         :turn_dial(seat) => if edit seats[seat] is some(watched) { watched.change("+") }
         :turn_day(seat) => if edit seats[seat] is some(watched) { watched.change("n") }
-        :leave(seat, exit) => if seats[seat].take() is some(watched) { watched.leave(exit) }
-        :kill(seat) => if seats[seat].take() is some(watched) { watched.game.signal(:kill) }
+        :end(seat, ending) => if seats[seat].take() is some(watched) { watched.end(ending) }
+        :kill(seat) => if seats[seat].take() is some(watched) { watched.game.end(:kill) }
         :meddle(meddling) => meddle(meddling, copies)
       }
 
@@ -644,14 +534,14 @@ test "whatever has happened to the save, a game that ends is in it or says so" (
 test "whatever fails as a game writes its save again, it exits with 0 only if that lasts"
     with scenarios {
   on_a_machine(() => {
-    game = game_in_d("{monday_solution}e")
+    game = Game.after("{monday_solution}e")
     remove("d/save")
     status = simulate(() => {
-      game.type_text("q")
-      game.wait_for_exit(1m)
+      game.process.type_text("q")
+      game.process.wait_for_exit(1m)
     })
 
-    scenarios.power_loss()
+    game.end(:power_loss)
     if status == 0 { expect_a_star_on_restart() }
   })
 }
@@ -660,18 +550,18 @@ test "of two games that save at once, one is saved and the other says that it is
     with scenarios {
   operation = each(1..=60)
   on_a_machine(() => {
-    first = game_in_d("+")
+    first = Game.after("+")
     remove("d/save.lock")
-    second = game_in_d("")
+    second = Game.after("")
     (_, interruption) =
-      sim.pause_at_file_operation(operation, 1m, () => play(first, "+"), _ => { play(second, "n") })
+      sim.pause_at_file_operation(operation, 1m, () => first.press("+"), _ => { second.press("n") })
 
     if operation == 60 { expect interruption is none }  // So no operation was left out.
-    if interruption is none { _ = play(second, "n") }
+    if interruption is none { _ = second.press("n") }
 
     wait(5s)
-    is_first_saved = not play(first, "").contains("Not saved")
-    expect play(second, "").contains("Not saved") == is_first_saved
+    is_first_saved = not first.screen().contains("Not saved")
+    expect second.screen().contains("Not saved") == is_first_saved
     expect read_file("d/save") == save_after(if is_first_saved { "++" } else { "+n" })
   })
 }
@@ -681,13 +571,9 @@ test "a save that's copied in while a game waits for a slow disk is left alone" 
   is_starting = each(true, false)
   on_a_machine(() => {
     if saved is some(text) { write_file("d/save", text) }
-    open_game: HostProcess? = if is_starting { none } else { game_in_d("") }
+    open_game: Game? = if is_starting { none } else { Game.after("") }
     set_disk_fault(:slow(2s))
-    if open_game is some(game) {
-      game.type_text("+")
-    } else {
-      _ = start_command(in_d, has_terminal: true)
-    }
+    if open_game is some(game) { game.process.type_text("+") } else { _ = Game.launch() }
 
     // The game has written what it means to put in place, and is waiting for that to be synced.
     expect becomes_true(1m, has_a_draft)
@@ -703,20 +589,22 @@ fn has_a_draft() -> Bool {
   }))
 }
 
+type Obstacle = folder | pipe | huge_file
+
 test "a folder, a pipe or a huge file in the save's place is left alone" with scenarios {
-  (kind, is_changed) = (each(0..3), each(true, false))
+  (obstacle, is_changed) = (each(Obstacle.all), each(true, false))
   on_a_machine(() => {
-    game = game_in_d("+")
+    game = Game.after("+")
     remove("d/save")
-    match kind {
-      0 => write_file("d/save/inside", "")
-      1 => main_host().run_function(() => file_details.make_pipe("d/save", 0o600))
-      else => write_file("d/save", " ".repeat(2 << 20))
+    match obstacle {
+      :folder => write_file("d/save/inside", "")
+      :pipe => main_host().run_function(() => file_details.make_pipe("d/save", 0o600))
+      :huge_file => write_file("d/save", " ".repeat(2 << 20))
     }
 
     before = main_host().run_function(() => io.stat("d/save"))
-    if is_changed { expect play(game, "+").contains("Not saved") }
-    leave(game, :q, changed)
+    if is_changed { expect game.press("+").contains("Not saved") }
+    game.end(:q, changed_by_another)
     expect main_host().run_function(() => io.stat("d/save")) == before
   })
 }
@@ -724,39 +612,39 @@ test "a folder, a pipe or a huge file in the save's place is left alone" with sc
 test "whatever fails in a save, the game doesn't take what it wrote for another's" with scenarios {
   keys: Text = each("", "+")
   on_a_machine(() => {
-    game = game_in_d(keys)
-    simulate(except: [:crash, :power_loss], () => _ = play(game, "+"))
+    game = Game.after(keys)
+    simulate(except: [:crash, :power_loss], () => _ = game.press("+"))
     wait(1m)
 
     // A panic takes back its key, so the dial may or may not have turned.
-    expect play(game, "sn") == screen_after("n") and read_file("d/save") == save_after("n")
+    expect game.press("sn") == screen_after("n") and read_file("d/save") == save_after("n")
   })
 }
 
 test "a signal at any point of a save loses nothing, and nothing is said" with scenarios {
   operation = each(1..=60)
   on_a_machine(() => {
-    game = game_in_d("+")
+    game = Game.after("+")
     (_, interruption) = sim.pause_at_file_operation(
       operation,
       1m,
-      () => play(game, "+"),
+      () => game.press("+"),
       _ => {
-        game.signal(:term)
+        game.process.signal(:term)
         wait(1ms)
       },
     )
 
     if operation == 60 { expect interruption is none }  // So no operation was left out.
-    if interruption is none { game.signal(:term) }
-    expect game.wait_for_exit(1s) == 143 and parting_words(game) == ""
+    if interruption is none { game.process.signal(:term) }
+    expect game.process.wait_for_exit(1s) == 143 and game.parting_words() == ""
     expect read_file("d/save") == save_after("++")
   })
 }
 
 fn expect_a_new_game() {
   expect read_file("d/save") is none
-  expect play(start_game(in_d), "").contains("Press Enter to play")
+  expect Game.start().screen().contains("Press Enter to play")
 }
 
 test "a new game that's killed as it starts leaves no save, so the next opens on the help"
@@ -764,9 +652,9 @@ test "a new game that's killed as it starts leaves no save, so the next opens on
   delay = 500ms * each(1..=20)
   on_a_machine(() => {
     set_disk_fault(:slow(1s))  // This draws out a start that would take a few milliseconds.
-    game = start_command(in_d, has_terminal: true)
+    game = Game.launch()
     wait(delay)
-    game.signal(:kill)
+    game.end(:kill)
     set_disk_fault(:ok)
     wait(5s)
     expect_a_new_game()
@@ -775,9 +663,9 @@ test "a new game that's killed as it starts leaves no save, so the next opens on
 
 // Starts a new game, looks around in it without changing anything, and quits.
 fn visit() {
-  game = start_game(in_d)
-  game.type_text("\r  b{right}ut?q")
-  _ = game.wait_for_exit(1m)
+  game = Game.start()
+  game.process.type_text("\r  b{right}ut?q")
+  _ = game.process.wait_for_exit(1m)
 }
 
 test "at no moment before the first change is there a save" with scenarios {
