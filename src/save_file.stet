@@ -1,4 +1,4 @@
-// The file that a game is kept in. No other module touches the disk.
+// The file that a game is kept in. No other module touches the disk. Its tests are in saving/.
 import file_changes { Snapshot }
 import file_details
 import io
