@@ -11,8 +11,10 @@ const cart_row = 1
 const main_belt_row = 3
 const side_belt_row = 7
 
-// A pad's box ends one row below its belt. Then comes a row of chute, and then a bin's mouth.
-const rows_from_belt_to_mouth = 3
+// Where a bin's walls begin. A short bin leaves room for a side belt's pads and a row of chute, and
+// a tall one reaches up to where that belt would be.
+const short_bin_mouth_row = 10
+const tall_bin_mouth_row = 7
 
 // A bin's heap fills the rows from its mouth down to these.
 const purity_row = 11
@@ -55,8 +57,7 @@ fn position(belt: Belt, place: Place) -> (Int, Int) {
 // Bins are taller when there's no side belt above them.
 fn mouth_row(belt: Belt) -> Int {
   has_side_belt = belt.pads.any(pad => pad.is_on_side_belt)
-  lowest_belt_row = if has_side_belt { side_belt_row } else { main_belt_row }
-  lowest_belt_row + rows_from_belt_to_mouth
+  if has_side_belt { short_bin_mouth_row } else { tall_bin_mouth_row }
 }
 
 fn draw_cart(edit frame: Frame, morning: Morning) {

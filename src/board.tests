@@ -228,6 +228,15 @@ test "the belts that are drawn lead where the rubbish goes" {
   }
 }
 
+test "a bin's walls are six rows high, or three below a side belt" {
+  var player = Player.with_any_line(0)
+  screen = player.screen()
+  height = if player.line().belt.pads.any(pad => pad.is_on_side_belt) { 3 } else { 6 }
+  for wall in find_bins(screen) {
+    expect screen.cells.count(row => row[wall].text == "│") == height
+  }
+}
+
 // The symbols that are picked out, on this pad or in this bin.
 fn picked_out(screen: Screen, place: Place) -> Text {
   (left, top, end) = match place {
