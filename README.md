@@ -1,180 +1,141 @@
 # Down the Sorting Belt
 
-A puzzle for the terminal. The village recycling station is paid only for clean bins. Put magnets,
-sieves, blowers, hand pickers and a crusher in order along a branching belt, step the morning's
-rubbish through them, and rewind any stray piece to see why it reached the wrong bin. There are seven
-days to win.
+This is a puzzle for the terminal. You run a village recycling station, which is paid only for clean
+bins. You put magnets, sieves, blowers, hand pickers and a crusher in order along a branching belt,
+and send the morning's rubbish through them. When a piece strays into the wrong bin, you can rewind
+it to see why. There are seven days to win, in any order.
 
-```
-              ╭A Crusher╮  ╭B Magnet─╮  ╭C Sieve──╮
-══════════════╡    *    ╞══╡ ◆ ◆ ◆ ■ ╞══╡         ╞═══════╗
-              ╰─≥ 5 cm──╯  ╰─■ ≥ 5%──╯  ╰─< 5 cm──╯       ║
-
-── Stray 1 of 2: 12× jar shard in the tip ────────────────────────────────────
- A Crusher ≥ 5 cm   ◆+■ jam jar 9%■      12 cm 220 g  at least 5 cm: crushed
-▸B Magnet ■ ≥ 5%    ◆ jar shard           2 cm  66 g  0% steel: rode on
- C Sieve < 5 cm     ◆ jar shard           2 cm  66 g  under 5 cm: dropped
- In tip             ◆ jar shard           2 cm  66 g
-```
-
-## Playing
-It needs a UTF-8 terminal of at least 80 by 24. In a smaller window the game waits, and only `q` and
-Ctrl-C work.
+## Winning Monday
+You need the Stet toolchain, and a UTF-8 terminal of at least 80 by 24. In this folder, run:
 
     stet build
     tmp/main
 
+A new game opens on its help. Press Enter to leave that, and `e` to go to the end of Monday morning.
+The top of the screen then looks like this:
+
+```
+ Monday: Tins and bottles              step 12  24¢ goal 30¢ record 30¢ MTWTFSS
+ Cart empty                        delivered 1,410 g = belts 0 g + bins 1,410 g
+                     ╭A Sieve──╮  ╭B Magnet─╮
+═════════════════════╡         ╞══╡         ╞═══════╗
+                     ╰─< 5 cm──╯  ╰─■ ≥ 5%──╯       ║
+                          ║            ║            ║
+                          ║            ║            ║
+                    │           ││           ││           │
+                    │           ││           ││           │
+                    │           ││           ││           │
+                    │* ■ ■ * ■  ││■ ■        ││◆ ◆ ◆      │
+                    │           ││100% ≥ 90% ││100% ≥ 95% │
+                    │360 g      ││120 g    6¢││930 g   18¢│
+                    ╰────Tip────╯╰──■ Steel──╯╰──◆ Glass──╯
+```
+
+Rubbish comes in from the left. A and B are *pads*, and the machine on each drops whatever meets the
+test that's written below it. So the sieve drops what's under 5 cm, the magnet drops what's at least
+5% steel (■), and the glass (◆) rides on to the end. Each buyer's bin shows how pure it is, how pure
+it has to be, its weight and what it earns. The tip earns nothing, and three steel bolts have strayed
+there among the muck (\*). That leaves you with 24¢, and the goal is 30¢.
+
+The machines, their dials and the bins' buyers make up the day's *line*. To mend this one:
+
+1. Press `f` to follow a bolt, and ← to rewind it. The sieve dropped it before it met the magnet.
+2. Press Enter to go back to the line, with the cursor on the sieve.
+3. Press `2` to put the magnet there. The two machines trade places.
+4. Press ↓ and `1` to give the bin below the magnet to the steel buyer.
+5. Press Enter to run the belt. The morning earns 30¢, and the M at the top right becomes a ★.
+
+A day gets ✓ for reaching its goal, and ★ for its record, which is the most that it can earn. Press
+`n` for Tuesday.
+
+## The keys
 | Key | What it does |
 |-|-|
 | Arrows | Move among the pads and the bins |
 | `1` to `6` | Put that machine on the pad, or give the bin to that buyer. One that's in use trades places |
 | `x` | Empty the pad, or send the bin to the tip |
 | `+` `-` | Turn the machine's dial |
-| `u` | Undo the day's last change of line, as far back as the start of this sitting. Undo isn't saved |
+| `u` | Undo the day's last change of line, as far back as the start of this sitting |
 | `t` `s` | Bring back the day's best line, or the line that it starts with |
-| `y` | Set out today's line like yesterday's, as far as today's pads, machines and buyers allow. Monday's yesterday is Sunday |
-| Space, `b` | One step forward, or back. Backspace does what `b` does |
+| `y` | Set out today's line like yesterday's. Monday's yesterday is Sunday |
+| Space, `b` | Go one step forward, or back. Backspace does what `b` does |
 | Enter | Run or pause |
 | `e` `r` | Go to the end of the morning, or its start |
 | `f` | Follow a stray. Then ← and → rewind and replay it, ↑ and ↓ choose another, and Enter leaves the cursor where you were looking |
 | `m` | Turn the page of a list that has more than ten kinds. After the last page comes the first |
-| `n` `p` | The next day, or the one before |
-| `?` `q` | Help, and quit. The help holds a running belt, which runs on when it's closed |
-
-`y` copies yesterday's present line, and one `u` undoes it. Each pad gets the kind of machine that's on
-yesterday's pad of the same letter, with the same dial. If two pads want today's only machine of a
-kind, the earlier letter gets it. The last bin is sold as yesterday's last is, and the others as
-yesterday's others are, from the left. Where today has no such machine or buyer, the pad is left empty
-or the bin goes to the tip.
+| `n` `p` | Go to the next day, or the one before |
+| `?` | Show the help. It holds a running belt, which runs on when it's closed |
+| `q` | Quit |
 
 Below the station, a pad lists all that reaches it in a whole morning, marked with what it does to
-each piece. A bin lists what has landed so far.
+each piece. A bin lists what has landed so far. In a window that's too small, the game waits, and
+only `q` and Ctrl-C work.
 
-For a first win, press Enter to leave the help, `e` to see last night's line fall short, and `f` then
-← to see the sieve take the bolts. Press Enter to mend it, `2` to put the magnet first, ↓ and `1` to
-bring the steel bin below it, and Enter to run it.
+`y` copies yesterday's present line, and not its best. Each pad gets the kind of machine that's on
+yesterday's pad of the same letter, with the same dial. If two pads want today's only machine of a
+kind, the earlier letter gets it. The last bin is sold as yesterday's last is, and the others as
+yesterday's others are, from the left. Where there's nothing to copy, or today has no such machine or
+buyer, the pad is left empty or the bin goes to the tip.
 
 ## Saving
 The game saves the day that you're looking at, and each day's line and best line, whenever one of
 them changes. The file is `sorting-belt/save` under `$XDG_STATE_HOME`, or else
-`~/.local/state/sorting-belt/save`. `tmp/main --save FILE` uses another.
-
-**To start afresh,** quit and delete that file, or pass `--save` a new name.
+`~/.local/state/sorting-belt/save`. `tmp/main --save FILE` uses another. To start afresh, quit and
+delete that file, or pass `--save` a new name.
 
 An open game holds a lock on an empty file beside its save, such as `save.lock`, which can be left
 there. The game won't start on a file that's damaged or in use, or where it can't save, and it says
 why. If a save fails during play, "Not saved" shows until a later one works. On quitting, the game
-makes sure that the file holds its progress, and writes it again if it's gone. If it can't, it says
-why, and `q` exits with 1.
+makes sure that the file holds its progress, and saves once more if the last save failed or the file
+is gone. If it can't, it says why, and `q` exits with 1.
 
-**If something else changes the save** while a game is open, such as a copy that you put there, or a
-second game that started once the lock was removed, the game leaves it alone, and shows "Not saved"
-at your next change. To play the new save, quit and start again. To keep the open game, move the new
-save away, and it's saved at your next change or when you quit.
+If something else changes the save while a game is open, the game leaves it alone, and shows "Not
+saved" at your next change. To play the new save, quit and start again. To keep the open game, move
+the new save away, and yours is saved at your next change or when you quit. The game looks at the
+file just before it replaces it, so what another program writes in that instant can be lost. Two
+games take turns, so they can't do that to each other.
 
-There's one limit. The game looks at the file just before it replaces it, so what another program
-writes in that instant can be lost. Two games take turns, so they can't do that to each other.
+## What's proved, and what's only tested
+The proofs are about the game's state and its moves. Which key makes which move, all that the screen
+shows and all that's done with the disk are only tested. No proof rules out a crash: an index, a sum
+or a dial's notch that the compiler isn't sure of is checked as the game runs.
 
-## What's proved
-The proofs are about the game's state and its moves. Which key makes which move, what the screen
-shows, and getting a save to the disk and back are only tested. So is the check of which kind a
-machine is and which notches its dial has, which the rules on `y` and on lines rely on. No proof
-rules out a crash.
+**Can rubbish get lost?** It's proved that what's on the pads and in the bins always weighs what was
+delivered, material by material, and that every morning ends with the whole cartload in the bins.
+That the belts lead to the right places is only tested.
 
-- At every step, the pieces that have left the cart weigh exactly what was delivered, in total and
-  for each material, whatever has been crushed. Each is on a pad or in a bin of that day's line, and
-  those places, weighed one by one, add up to the same total. (src/morning.stet)
-- Every morning ends, with the whole cartload in the bins. It takes at most one step for each item
-  and one for each pad, and skipping to the end can't hang. (src/belt.stet, src/morning.stet,
-  src/app.stet)
-- Every piece's trail starts with an item from the cart, and each move in it is the one that the
-  machine on that pad gives for the piece as it was then. A machine treats two pieces alike if they
-  have the same length, total weight and weight of each material. (src/morning.stet, src/machine.stet)
-- Crushing leaves nothing joined. A glass part of 3 g or more becomes three shards of at most 2 cm,
-  and a part of anything else is squashed to half its length, rounded up. (src/rubbish.stet)
-- A buyer pays the stated price, rounded down, for the wanted material in a bin that meets the stated
-  purity, and nothing for one that doesn't. The day's earnings are the sum of what each bin's own
-  contents earn in that way, and the tip earns nothing. (src/buyer.stet, src/morning.stet)
-- Nothing that the player does lowers a day's best earnings, or raises them except to what that day's
-  finished morning has earned. A morning counts whether it's run, stepped or skipped to its end.
-  (src/app.stet)
-- A day's best is just what its best line earns in any finished morning, and is 0¢ if it has none.
-  That holds of a game that's resumed too, whatever the file held. The best line only changes when the
-  best rises, to the line that raised it. (src/app.stet, src/morning.stet)
-- Undoing (`u`) gives back exactly the line that stood before the day's last change. `s` gives the
-  starting line, and `t` the best line. (src/app.stet)
-- After `y`, each pad is empty or has the machine and dial of yesterday's pad of that letter. Each bin
-  goes to the tip, or to today's buyer of what yesterday's matching bin is sold as. A pad whose match
-  has a machine gets the lowest-numbered one of that kind that no earlier pad has, if there is one.
-  Bins get buyers in the same way. A machine that ends up off the belt keeps its dial.
-  (src/line.stet, src/app.stet)
-- `u`, `s`, `t` and `y` stop the belt at step 0, and leave the cursor, every best and the other days
-  alone. With nothing to change, they do nothing at all. One undo takes back all of an `s`, a `t` or
-  a `y`. (src/app.stet)
-- The text that's saved for any game is accepted when it's read back, and gives the same day, lines,
-  best lines and bests. (src/progress.stet, src/app.stet)
-- Every line in a game, even a resumed one, has its own day's belt and buyers. Its machines pass the
-  check that they're that day's, with each dial on a notch. (src/app.stet, src/line.stet)
-- Changing the day leaves every day's line and step alone, and puts the cursor on a place that the new
-  day has. (src/app.stet)
-- None of a day's machines is on two pads, and none of its buyers has two bins. Moving one, or taking
-  it off, leaves the day with the same machines, settings and buyers. (src/slots.stet, src/line.stet)
-- There's a stray to follow just when some piece has strayed. Each that's listed is a real stray in
-  the bin that's named, their counts add up to the number that strayed, and rewinding or replaying one
-  moves a stop at a time along its own trail. (src/inquiry.stet)
-- A bin is judged spoiled only if the morning is over and the bin earns nothing. It's judged pure
-  enough just when it meets its buyer's purity. (src/inquiry.stet)
-- A pad lists only pieces that the machines really bring there from the cart, in that condition. Each
-  kind is listed once, marked with what that pad's machine does to it. That no piece is missed or
-  counted twice is only tested. (src/morning.stet, src/listing.stet)
-- A list's pages, one after another, are the whole list. One of ten kinds or fewer is a single page,
-  and a longer one has at most nine to a page. Turning the page goes to the next, or from the last to
-  the first, and changes nothing else. The list is on its first page after the cursor has moved, the
-  day has changed or what's listed has changed. (src/listing.stet, src/app.stet)
-- While the window is under 80 by 24, no key changes the game, and a running belt waits. Reading the
-  window's size is only tested. (src/view.stet)
+**Do the machines play fair?** It's proved that each move of a piece is the one that its pad's machine
+gives for the piece as it then is, and that a machine's test goes only by length, weight and
+materials. It's also proved that crushing leaves nothing joined, breaks glass of 3 g or more into
+three shards of at most 2 cm, and halves the length of other materials. That a machine's test is the
+one on its label is only tested, at every notch of every dial.
 
-## What's only tested
-- That a machine's test is the one that its label and its rule display, and that the reason it gives
-  in a trail is true. Every notch of every dial is tried, with pieces on both sides of its limit.
-- That a dial turns the machine at the cursor.
-- That the check of a machine's kind and notches accepts just the settings that its dial goes
-  through. It's what refuses a save with another day's machine, or a dial that's off its notches.
-  (src/machine.tests)
-- That the belts lead to the right places, against a plain model.
-- That every piece that reaches a pad is found, and found once, against that model and against the
-  morning's trails. The order of a list, and a bin's entries, are only tested too.
-- That a list keeps its page when nothing in it changes, and that `m` does nothing in the help or
-  while following a stray.
-- That the game reads the window's real size, that keys pressed in a small window aren't kept for
-  later, and that the belt then runs on. (src/view.tests, src/main.tests)
-- That `s`, `t`, `y` and `u` make those moves, and do nothing in the help or while following a stray.
-  The reminder of a day's best, and the state that a saved game opens in, are only tested too.
-- That a save from an earlier version opens as it was. One real file is kept for that.
-  (src/progress.tests)
-- Where the file is, that each change is saved, each refusal and its message, the lock, "Not saved"
-  and the last try on quitting. Whole games run on a simulated machine, where they're killed, lose
-  power and meet a failing disk as they start and as they save. (src/save_file.tests)
-- That a game never writes over a save that something else has changed, and that one that ends is in
-  the file or says that it isn't. Two games play and quit at random while the save, its lock and its
-  folder are removed, replaced and linked elsewhere, and one saves at each point of the other's save.
-  (src/save_file.tests)
-- That there's no save before the first change, wherever the game is stopped. (src/save_file.tests)
-- That the help fits 80 by 24 and holds a running belt, and that the game never asks for the mouse.
-- That each day's record can be reached and can't be beaten, and that its starting line misses the
-  goal. A search covers every way to set out the day's machines, dials and bins, and skips only those
-  that have too little left to sell. It uses the game's machines and buyers, but moves whole piles at
-  once, and is checked against real mornings on generated lines. (src/days.tests)
-- How the strays are grouped and ordered, and showing the right moment for each stop on a trail.
-- That each purity shown while following a stray is true of the step at the top of the screen, or of
-  the moment that its sentence names, and that the sentence words its judgement rightly.
-- That the screen tells the truth. On random lines for every day, the tests read off the pads, belts,
-  heaps, weights, purities, payments, headings, each page of a list, forecasts and trails, and
-  compare them with the line and its pieces. (src/board.tests, src/panel.tests, src/trail.tests)
-- That only the strays in a heap are red, with 16 colours, 256 or more. (src/board.tests)
-- The keys, however quickly they arrive, and the marks for days that are won, even at a tie with the
-  goal. test/run.stet also plays two days on the built program, kills it and resumes.
+**Am I paid rightly?** It's proved that a bin earns the stated price for its wanted material, rounded
+down, if it meets the stated purity, and otherwise nothing. It's also proved that the day earns the
+sum of its bins, and that no machine is on two pads and no buyer has two bins.
 
-## What's checked as it runs
-- That a dial is on one of its notches when it's turned, that a list has the page that's drawn, and
-  any index or sum that the compiler hasn't shown to be in range.
+**Can every day be won?** This is only tested. Each day has a line that earns its record, a search
+finds none that earns more, and no starting line reaches the goal.
+
+**Can I trust a trail or a list?** It's proved that the strays are real and are all counted, that
+rewinding one follows its own trail, and that a bin that's judged spoiled earns nothing. It's also
+proved that a pad lists only pieces that reach it, with the right marks, and that a list's pages make
+up the whole list. That a pad's list misses nothing and counts rightly is only tested. So are a bin's
+list, the order of lists and strays, and the reason and the moment that are shown for each stop.
+
+**Can trying something cost me a win or a line?** It's proved that a day's best never falls, and is
+just what its best line earns. It's also proved that undoing gives back the line before, that the
+moves behind `s`, `t` and `y` set out the lines described above, and that none of the four touches a
+best or another day. That nothing changes while the window is too small is proved too, but reading the
+window's size is only tested. So is the check of a machine's kind and notches that `y` relies on.
+
+**Will my game come back?** It's proved that the text that's saved for any game reads back with the
+same day, lines and bests, and that no file can give a day a best that its line doesn't earn. Getting
+that text to the disk and back is only tested. Whole games run on a simulated machine, where they're
+killed, lose power, meet a failing disk and have their saves changed under them. Refusing a damaged
+file and opening an earlier version's save are only tested too.
+
+To run the proofs and the tests:
+
+    stet prove --thorough
+    stet test --thorough --scripts

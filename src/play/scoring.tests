@@ -3,7 +3,7 @@ import ../days { week }
 import ../helpers/keys {
   change_keys, down, left, monday_solution, right, sunday_solution, thursday_tie, thursday_win, up,
 }
-import ../helpers/playing { Player, message, screen_after }
+import ../helpers/playing { Player, message, row_with, screen_after }
 import ../morning { Morning }
 
 fn green_in_header(edit player: Player) -> Text {
@@ -17,6 +17,21 @@ test "reordering Monday's line wins the day, once the morning has run to its end
   expect screen_after(monday_solution).contains("A Magnet")
   expect screen_after("{monday_solution}e").contains("30¢ goal 30¢ record 30¢ ★TWTFSS")
   expect screen_after("{monday_solution}{" ".repeat(10)}").contains("MTWTFSS")
+}
+
+test "the walk through Monday in README.md wins it" {
+  var player = Player.new()
+  expect player.press("e").contains("24¢ goal 30¢")
+  expect row_with(player.press("f{left}"), "▸")
+    == "▸A Sieve < 5 cm ■ bolt 2 cm 40 g under 5 cm: dropped"
+
+  _ = player.press("\r{monday_solution}\r")
+  for _ in 0..12 {
+    player.wait_beats(1)
+    _ = player.look()
+  }
+
+  expect player.press("").contains("30¢ goal 30¢ record 30¢ ★TWTFSS")
 }
 
 test "reaching the goal but not the record earns a tick" {
