@@ -99,6 +99,7 @@ spec fn has_earned(morning: Morning, coins: Int) -> Bool {
 }
 
 pub fn App.new() -> App {
+  // This is why each starting line counts as one of its own day's.
   proof every_dial_starts_on_a_notch()
   App { days: week.map(day => DayState { morning: Morning.new(day.line, day.delivery) }) }
 }
